@@ -1,0 +1,23 @@
+# Notes
+
+## Open questions about the spec
+1. **Is a rejected amendment or cancellation also "sent again as an original"?** Here it isn't. The
+   agency still holds the record that it was meant to correct, so an original would report that
+   payee twice, and could never cancel one. A rejected original is sent again as an original, and a
+   rejected amendment or cancellation as what it was, with the table's latest figures.
+2. **What is a payee's identity?** Here it's the payer's TIN, the client's account number for the
+   payee, the payee's TIN and the payee's name. A change to any of them is a cancellation and a
+   refiling, even if only the account was renumbered.
+3. **Which figures does a return have?** Here it has two: the amount paid and the tax withheld.
+
+## Rules that must always hold
+1. Once the agency accepts the new submission, it holds exactly my table's figures, to the cent.
+2. A payee that the agency already has right is never filed again.
+3. A rejected record never counts as filed, and a rejected original goes again as an original.
+4. Whichever records the agency rejects, no payee is filed twice under one identity, and nothing is
+   amended or canceled that the agency doesn't hold.
+5. Each payer's totals are the sums of that payer's records.
+6. If my files don't show for sure what the agency holds, or my table has a mistake, nothing is
+   written.
+7. An earlier submission or notice is never changed, and a new submission appears whole, with its
+   explanation, or not at all.
