@@ -1,0 +1,37 @@
+// The values that the client's table, the submissions and the notices all describe.
+
+pub const tin_width = 9
+pub const account_width = 20
+pub const name_width = 80
+pub const max_cents = 999_999_999_999  // The most that fits in a record's 12 digits.
+
+// A taxpayer identification number.
+pub type Tin = Text where it.size == tin_width and it.bytes.all(byte => byte.is_digit())
+pub type Account = Text where it.size <= account_width and is_agency_text(it)
+pub type Name = Text where it.size <= name_width and is_agency_text(it)
+pub type Cents = Int where 0 <= it <= max_cents
+
+// The agency keeps printable ASCII in capitals, with single spaces between words. Text therefore
+// has one spelling, which padding can't change.
+pub fn is_agency_text(text: Str) -> Bool {
+  not text.is_empty()
+    and text.bytes.all(byte => byte is ' '..='~' and byte is not 'a'..='z')
+    and not text.starts_with(" ")
+    and not text.ends_with(" ")
+    and not text.contains("  ")
+}
+
+// What the agency files a return under. It can't be amended, only canceled.
+pub data Identity { payer: Tin, account: Account, tin: Tin, name: Name }
+
+pub data Figures { paid: Cents, withheld: Cents }
+
+// What one record of a submission asks the agency to do.
+pub type Change = original(Figures) | amended(Figures) | canceled
+
+// What the agency holds, or what the client wants it to hold.
+pub type Returns = Map<Identity, Figures>
+
+// A submission has at most one record for each identity, so no record depends on another one
+// being accepted.
+pub type Changes = Map<Identity, Change>

@@ -1,0 +1,13 @@
+// Short ways for tests to write identities and figures.
+import ./records { Account, Cents, Figures, Identity, Name, Tin }
+
+pub fn payee(account: Account, tin: Tin, name: Name, payer: Tin = "110000001") -> Identity {
+  Identity { payer, account, tin, name }
+}
+
+pub fn ann() -> Identity { payee("A1", "200000001", "ANN LEE") }
+pub fn ann_married() -> Identity { payee("A1", "200000001", "ANN MOSS") }
+pub fn bob() -> Identity { payee("B2", "200000002", "BOB RAY") }
+pub fn cy() -> Identity { payee("C3", "200000003", "CY O'HARA", payer: "110000002") }
+
+pub fn figures(paid: Cents, withheld: Cents = 0) -> Figures { Figures { paid, withheld } }
