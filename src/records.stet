@@ -35,3 +35,29 @@ pub type Returns = Map<Identity, Figures>
 // A submission has at most one record for each identity, so no record depends on another one
 // being accepted.
 pub type Changes = Map<Identity, Change>
+
+// The figures that a record states. A cancellation states zeros.
+pub fn Change.figures(self) -> Figures {
+  match self {
+    :original(figures) | :amended(figures) => figures
+    :canceled => Figures { paid: 0, withheld: 0 }
+  }
+}
+
+pub data Record { identity: Identity, change: Change }
+
+// Returns the records in the order in which they're filed: by payer and account, with a
+// cancellation ahead of the original that replaces it.
+pub fn in_filing_order(changes: Changes) -> List<Record> {
+  var ordered = changes.map((identity, change) => Record { identity, change })
+  ordered.sort_by(
+    record => (
+      record.identity.payer[..],
+      record.identity.account[..],
+      record.change is not :canceled,
+      record.identity.tin[..],
+      record.identity.name[..],
+    )
+  )
+  ordered
+}
