@@ -2,7 +2,8 @@
 
 The agency and its formats are made up. Files are printable ASCII. Text is in capitals, with single
 spaces between words, and is padded with spaces on the right. Numbers are padded with zeros on the
-left, and amounts are in cents.
+left, and amounts are in cents. On reading, CR LF, blank lines and missing spaces at the end of a
+line are all allowed.
 
 ## A submission
 Every line is 143 columns wide. There's a header, then each payer's records followed by that

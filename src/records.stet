@@ -61,3 +61,6 @@ pub fn in_filing_order(changes: Changes) -> List<Record> {
   )
   ordered
 }
+
+// Something that's wrong with an input file.
+pub data Mistake { line: Int, message: Text }

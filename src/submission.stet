@@ -1,8 +1,10 @@
 // The fixed-width file that's sent to the agency. FORMAT.md gives its columns.
-import ./records { Change, Changes, Record, Tin, account_width, name_width }
+import ./fixed_width { Line }
+import ./records { Account, Cents, Change, Changes, Figures, Identity, Mistake, Name, Record, Tin }
+import ./records { account_width, name_width, tin_width }
 import ./totals { Entry, Totals }
 
-pub const line_width = 143
+const line_width = 143
 const cents_width = 12
 const count_width = 12
 const sum_width = 24
@@ -10,7 +12,10 @@ const sum_width = 24
 pub type Year = Int where 1000 <= it <= 9999
 pub type Number = Int where 1 <= it <= 9999
 
-pub data Submission { year: Year, number: Number, changes: Changes }
+// Says which submission a file is, or answers.
+pub data Header { year: Year, number: Number }
+
+pub data Submission { header: Header, changes: Changes }
 
 pub fn write(submission: Submission) -> Text {
   ordered = records.in_filing_order(submission.changes)
@@ -19,7 +24,7 @@ pub fn write(submission: Submission) -> Text {
   }))
 
   var text = ""
-  add_line(edit text, "H{submission.year}{submission.number.zero_pad(4)}")
+  add_line(edit text, "H{submission.header.year}{submission.header.number.zero_pad(4)}")
   for group in ordered.chunks_by(record => record.identity.payer[..]) {
     for record in group { add_line(edit text, record_line(record)) }
     payer = group[0].identity.payer
@@ -57,3 +62,77 @@ fn totals_line(payer: Tin, total: Totals) -> Text {
 }
 
 fn end_line(record_count: Int) -> Text { "Z{record_count.zero_pad(count_width)}" }
+
+// Reads a submission, and refuses one that's cut short or doesn't add up.
+pub fn parse(text: Str) -> Submission {
+  lines = fixed_width.lines(text)
+  header = parse_header(lines, "H")
+  var changes = Map<Identity, Change>(), untotaled = List<Entry>(), payers = Set<Tin>()
+  for at in 1..lines.size {
+    var line = copy lines[at]
+    if line.starts_with("T") {
+      check_totals(line, untotaled)
+      if not payers.add(untotaled[0].payer) { fail line.mistake("this payer has totals already") }
+      untotaled.clear()
+    } else if line.starts_with("Z") {
+      if not untotaled.is_empty() { fail line.mistake("the last payer has no totals") }
+      if not line.reads(end_line(changes.size)) {
+        fail line.mistake("the end line should count {changes.size.with_noun("record", "records")}")
+      }
+
+      if lines.get(at + 1) is some(extra) { fail extra.mistake("this comes after the end line") }
+      return Submission { header, changes }
+    } else {
+      record = parse_record(edit line)
+      line.finish()
+      if changes.has(record.identity) { fail line.mistake("this identity has a record already") }
+      changes[record.identity] = record.change
+      untotaled.push(Entry { payer: record.identity.payer, figures: record.change.figures() })
+    }
+  }
+
+  fail lines[lines.size - 1].mistake("the file stops here, with no end line")
+}
+
+fn check_totals(line: Line, entries: [Entry]) {
+  if entries.is_empty() { fail line.mistake("these totals have no records above them") }
+  payer = entries[0].payer
+  payers = totals.by_payer(entries)
+  if payers.size > 1 or not line.reads(totals_line(payer, payers[payer])) {
+    fail line.mistake("these totals don't match the records above them")
+  }
+}
+
+// Reads a file's first line, which has to begin with `kind`.
+pub fn parse_header(lines: [Line], kind: Str) -> Header {
+  var line = lines.first() else fail Mistake { line: 1, message: "the file is empty" }
+  mistake = line.mistake("expected a header: {kind}, the tax year and the submission's number")
+  if line.text(1) != kind { fail mistake }
+  year = Year.of(line.digits(4) else fail mistake) else fail mistake
+  number = Number.of(line.digits(4) else fail mistake) else fail mistake
+  line.finish()
+  Header { year, number }
+}
+
+pub fn parse_record(edit line: Line) -> Record {
+  kind = line.text(1)
+  payer = Tin.of(line.text(tin_width)) else fail bad_field(line, "payer's TIN")
+  account = Account.of(line.text(account_width)) else fail bad_field(line, "account number")
+  tin = Tin.of(line.text(tin_width)) else fail bad_field(line, "payee's TIN")
+  name = Name.of(line.text(name_width)) else fail bad_field(line, "payee's name")
+  paid = parse_cents(edit line) else fail bad_field(line, "amount paid")
+  withheld = parse_cents(edit line) else fail bad_field(line, "tax withheld")
+  change: Change = match kind {
+    "O" => :original(Figures { paid, withheld })
+    "A" => :amended(Figures { paid, withheld })
+    "C" if paid == 0 and withheld == 0 => :canceled
+    "C" => fail line.mistake("a cancellation's amounts have to be zeros")
+    else => fail line.mistake("a record has to begin with O, A or C")
+  }
+
+  Record { identity: Identity { payer, account, tin, name }, change }
+}
+
+fn parse_cents(edit line: Line) -> Cents? { Cents.of(try line.digits(cents_width)) }
+
+fn bad_field(line: Line, field: Str) -> Mistake { line.mistake("the {field} isn't valid") }

@@ -1,0 +1,45 @@
+// Reads the lines of a fixed-width file, a field at a time.
+import ./records { Mistake }
+
+// The part of a line that hasn't been read yet.
+pub type Line { pub readonly number: Int, rest: Str }
+
+pub fn lines(text: Str) -> List<Line> {
+  var found = List<Line>()
+  for index, line in text.lines() {
+    if not line.bytes.all(byte => byte is ' '..='~') {
+      fail Mistake { line: index + 1, message: "this line isn't printable ASCII" }
+    }
+
+    if not line.is_blank() { found.push(Line { number: index + 1, rest: line }) }
+  }
+
+  found
+}
+
+pub fn Line.mistake(self, take message: Text) -> Mistake { Mistake { line: @number, message } }
+
+pub fn Line.starts_with(self, prefix: Str) -> Bool { @rest.starts_with(prefix) }
+
+// Tests whether the rest of the line is this text, apart from its padding.
+pub fn Line.reads(self, text: Str) -> Bool { @rest.trim_end() == text }
+
+// Reads a field, without the spaces that pad it. An editor may have trimmed those at the line's
+// end.
+pub fn Line.text(edit self, width: Size) -> Text {
+  field = @rest.first_bytes(width)
+  @rest = @rest[field.size..]
+  field.trim_end()
+}
+
+pub fn Line.remaining_text(edit self) -> Text { @text(@rest.size) }
+
+// Reads a field that has a digit in every column.
+pub fn Line.digits(edit self, width: Size) -> Int? {
+  field = @text(width)
+  if field.size == width { field.bytes.parse_digits(10) } else { none }
+}
+
+pub fn Line.finish(self) {
+  if not @rest.is_blank() { fail @mistake("there's text after the last field") }
+}
