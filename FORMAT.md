@@ -34,3 +34,16 @@ Columns 2-119 of a record are its *identity*, and a submission has at most one r
 - An **amended** record replaces both figures of one that it holds. It gives the whole new amounts,
   and not the differences.
 - A **canceled** record removes one that it holds. Its amounts are zeros.
+
+## A notice
+The agency answers each submission with a header, and then one verdict for each record, in any
+order. A rejected record changes nothing at the agency.
+
+| Line | Columns | Field |
+|-|-|-|
+| Header | 1 | `N` |
+| | 2-5 | tax year |
+| | 6-9 | number of the submission that it answers |
+| Verdict | 1 | `A` accepted or `R` rejected |
+| | 2-144 | the record, exactly as it was sent |
+| | 145 on | the reason for a rejection, if the agency gives one |

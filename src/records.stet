@@ -24,6 +24,10 @@ pub fn is_agency_text(text: Str) -> Bool {
 // What the agency files a return under. It can't be amended, only canceled.
 pub data Identity { payer: Tin, account: Account, tin: Tin, name: Name }
 
+pub Identity is Shown {
+  fn text(self) -> Text { "{@name} (TIN {@tin}, account {@account}, payer {@payer})" }
+}
+
 pub data Figures { paid: Cents, withheld: Cents }
 
 // What one record of a submission asks the agency to do.

@@ -11,3 +11,17 @@ pub fn bob() -> Identity { payee("B2", "200000002", "BOB RAY") }
 pub fn cy() -> Identity { payee("C3", "200000003", "CY O'HARA", payer: "110000002") }
 
 pub fn figures(paid: Cents, withheld: Cents = 0) -> Figures { Figures { paid, withheld } }
+
+// Plays the agency. It rejects the record lines for which `rejects` is true, and accepts the rest.
+pub fn notice_for(submission: Str, rejects: fn(Str) -> Bool) -> Text {
+  var notice = ""
+  for line in submission.lines() {
+    match line[0] {
+      'H' => notice.add("N{line[1..]}\n")
+      'O' | 'A' | 'C' => notice.add(if rejects(line) { "R{line}NO MATCH\n" } else { "A{line}\n" })
+      else => {}
+    }
+  }
+
+  notice
+}

@@ -15,6 +15,10 @@ pub type Number = Int where 1 <= it <= 9999
 // Says which submission a file is, or answers.
 pub data Header { year: Year, number: Number }
 
+pub Header is Shown {
+  fn text(self) -> Text { "submission {@number.zero_pad(4)} of tax year {@year}" }
+}
+
 pub data Submission { header: Header, changes: Changes }
 
 pub fn write(submission: Submission) -> Text {

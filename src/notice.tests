@@ -1,0 +1,55 @@
+import ./records { Change, Changes }
+import ./samples { ann, bob, figures, notice_for }
+
+fn sent() -> Submission {
+  changes: Changes =
+    Map.of_pairs([(ann(), Change.original(figures(100))), (bob(), Change.canceled)])
+  Submission { header: submission.Header { year: 2026, number: 3 }, changes }
+}
+
+// A header, an acceptance for Ann and a rejection for Bob.
+fn sample_lines() -> List<Text> {
+  notice = notice_for(submission.write(sent()), line => line.contains("BOB"))
+  notice.lines().map(line => copy line)
+}
+
+fn mistake_in(lines: [Text]) -> Text {
+  _ = parse(lines.join("\n"), sent()) catch e { return "{e.line}: {e.message}" }
+  "no mistake"
+}
+
+test "a notice gives the rejected records and their reasons, in any order" {
+  var lines = sample_lines()
+  if each(false, true) { lines.swap(1, 2) }
+  rejections: Rejections = Map.of_pairs([(bob(), "NO MATCH")])
+  expect parse(lines.join("\n"), sent()) == rejections
+}
+
+test "a rejection needs no reason" {
+  rejections: Rejections = Map.of_pairs([(bob(), "")])
+  expect parse(sample_lines().join("\n").replace("NO MATCH", ""), sent()) == rejections
+}
+
+test "every record needs exactly one verdict" {
+  lines = sample_lines()
+  expect mistake_in(lines[..2])
+    == "2: the notice ends with no verdict on BOB RAY (TIN 200000002, account B2, payer 110000001)"
+  expect mistake_in(lines + [lines[1]]) == "4: this record has a verdict already"
+}
+
+fn mistake_after(line: Int, from: Str, to: Str) -> Text {
+  var lines = sample_lines()
+  lines[line - 1] = lines[line - 1].replace(from, to)
+  mistake_in(lines)
+}
+
+test "a notice for something else is refused" {
+  expect mistake_after(1, "0003", "0002")
+    == "1: this notice is for submission 0002 of tax year 2026, not submission 0003 of tax year 2026"
+  expect mistake_after(1, "2026", "2025").starts_with("1: this notice is for")
+  expect mistake_after(2, "000000000100", "000000000101")
+    == "2: this record isn't in the submission"
+  expect mistake_after(2, "ANN", "AMY") == "2: this record isn't in the submission"
+  expect mistake_after(2, "AO", "?O") == "2: a verdict has to begin with A or R"
+  expect mistake_after(3, "RC", "AC") == "3: an accepted record can't have a reason for rejection"
+}
