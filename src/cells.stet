@@ -1,0 +1,58 @@
+// Reads the cells of the client's table, as people and spreadsheets write them. Nothing is rounded,
+// cut short or guessed.
+import unicode
+import ./records { Cents, Tin }
+
+// Reads 123456789, 123-45-6789 or 12-3456789.
+pub fn tin(cell: Str) -> Tin? { Tin.of(unicode.trim(cell).replace("-", "")) }
+
+// Reads dollars, such as 1234, 1234.5 or $1,234.50. An exponent isn't allowed, since a spreadsheet
+// that writes one has dropped digits.
+pub fn cents(cell: Str) -> Cents? {
+  (whole, point) = unicode.trim(cell).trim_prefix("$").trim().cut('.')
+  fraction = point else "0"
+  if fraction.is_empty() or (whole.is_empty() and point is none) { return none }
+  if not has_only_thousands_commas(whole) { return none }
+
+  places = fraction.trim_end_chars("0")
+  if places.size > 2 { return none }
+  digits = whole.replace(",", "") + places.pad_end(2, '0')
+  Cents.of(try digits.bytes.parse_digits(10))
+}
+
+// Refuses 12,50 and 0,125, whose commas are probably decimal marks.
+fn has_only_thousands_commas(whole: Str) -> Bool {
+  (first, some(rest)) = whole.cut(',') else return true
+  1 <= first.size <= 3 and first[0] != '0' and rest.split(',').all(group => group.size == 3)
+}
+
+// Spells a name or an account number as the agency would, so that one that's only retyped with
+// other capitals, spaces or accents is still the same. A character that has no such spelling is
+// left for the caller to refuse.
+pub fn agency_spelling(cell: Str) -> Text {
+  var spelled = ""
+  for char in unicode.upper(unicode.nfkd(cell.replace("´", "'"))).chars {
+    if is_accent(char) or unicode.is_default_ignorable(char) { continue }
+    if ascii_for(char) is some(ascii) { spelled.add(ascii) } else { spelled.push_char(char) }
+  }
+
+  unicode.words(spelled).join(" ")
+}
+
+fn is_accent(char: Char) -> Bool { char is '\u{300}'..='\u{36f}' }
+
+// The Latin capitals and punctuation that aren't a plain character with an accent.
+table ascii_for(char: Char) -> Str? {
+  'Æ'                      => "AE"
+  'Œ'                      => "OE"
+  'Ø'                      => "O"
+  'Ł'                      => "L"
+  'Đ' or 'Ð'               => "D"
+  'Ħ'                      => "H"
+  'Þ'                      => "TH"
+  'ẞ'                      => "SS"
+  '‘' or '’' or 'ʻ' or 'ʼ' => "'"
+  '“' or '”'               => "\""
+  '‐' or '–' or '—'        => "-"
+  else                     => none
+}
