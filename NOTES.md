@@ -21,3 +21,12 @@
    written.
 7. An earlier submission or notice is never changed, and a new submission appears whole, with its
    explanation, or not at all.
+
+## Other rules
+- The table is the client's whole year. Whatever it leaves out is canceled, even a whole payer.
+- A payee with zero amounts is filed with zeros. Only removing the row cancels the return.
+- A blank `withheld` is zero. A blank `paid`, a negative amount and a fraction of a cent are refused.
+- Names and account numbers are filed in ASCII capitals, with accents and extra spaces dropped, so
+  retyping one that way is no change. One that's too long, or in another script, is refused.
+- Two rows with the same payer and account are refused, and never added together.
+- Rows whose cells are all blank are skipped.

@@ -25,3 +25,8 @@ pub fn notice_for(submission: Str, rejects: fn(Str) -> Bool) -> Text {
 
   notice
 }
+
+// Returns a client's table with these rows.
+pub fn table_of(rows: [Text]) -> Text {
+  "year,payer_tin,account,payee_tin,payee_name,paid,withheld\n" + rows.join("\n")
+}

@@ -1,0 +1,68 @@
+import ./samples { ann, bob, cy, figures, table_of }
+
+fn mistakes_in(text: Str) -> List<Text> {
+  _ = parse(text) catch e {
+    return e.mistakes.map(each_one => "{each_one.line}: {each_one.message}")
+  }
+
+  []
+}
+
+test "a table is read as a spreadsheet exports it" {
+  text = "\u{feff}Payee Name,Account,Payee TIN,Payer TIN,Paid,Withheld,Year,Comment\r\n"
+    + "Ann Lee,a1,200-00-0001,11-0000001,\"$1,200.50\",30,2026,\"two\nlines\"\r\n"
+    + ",,,,,,,\r\n"
+    + " bob  ray ,B2,200000002,110000001,0,,2026,\r\n"
+    + "Cy O’Hara,C3,200000003,110000002,0.01,0.02,2026,\r\n"
+  wanted: Returns =
+    Map.of_pairs([(ann(), figures(120_050, 3000)), (bob(), figures(0)), (cy(), figures(1, 2))])
+  expect parse(text) == ClientTable { year: 2026, wanted }
+}
+
+test "a table may have no rows, but it needs its header" {
+  expect parse(table_of([])) == ClientTable { year: none, wanted: Map() }
+  expect mistakes_in("year,payer_tin,account,payee_tin,payee_name\n")
+    == ["1: the header lacks paid, withheld"]
+  expect mistakes_in("")
+    == ["1: the header lacks year, payer_tin, account, payee_tin, payee_name, paid, withheld"]
+}
+
+test "two payers may use one account number, and one payee may have two accounts" {
+  rows = table_of([
+    "2026,110000001,A1,200000001,Ann Lee,1,0",
+    "2026,110000002,A1,200000001,Ann Lee,2,0",
+    "2026,110000001,A2,200000001,Ann Lee,3,0",
+  ])
+  expect parse(rows).wanted.size == 3
+}
+
+test "every bad row is reported" {
+  rows = table_of([
+    "2026,110000001,A1,200000001,Ann Lee,1,0",
+    "2026,110000001,a1,200000009,Amy Poe,1,0",
+    "2025,110000001,B2,200000002,Bob Ray,1,0",
+    "26,110000001,B3,200000002,Bob Ray,1,0",
+    "2026,110000001,B4,20000002,Bob Ray,1,0",
+    "2026,110000001,,200000002,Bob Ray,1,0",
+    "2026,110000001,B5,200000002,李,1,0",
+    "2026,110000001,B6,200000002,Bob Ray,,0",
+    "2026,110000001,B7,200000002,Bob Ray,1,0.005",
+    "2026,110000001,B8,200000002,Bob Ray,1,200.50,0",
+  ])
+  expect mistakes_in(rows) == [
+    "3: this payer's account A1 is also on line 2",
+    "4: this row is for 2025, but the first is for 2026",
+    `5: year should be four digits, not "26"`,
+    `6: payee_tin should be nine digits, not "20000002"`,
+    `7: account should be 1 to 20 Latin letters, digits or punctuation marks, not ""`,
+    `8: payee_name should be 1 to 80 Latin letters, digits or punctuation marks, not "李"`,
+    `9: paid should be dollars and whole cents, from 0 to 9,999,999,999.99, not ""`,
+    `10: withheld should be dollars and whole cents, from 0 to 9,999,999,999.99, not "0.005"`,
+    "11: {csv.ErrorKind.wrong_cell_count.message()}",
+  ]
+}
+
+test "a name that's too long for its columns is refused, and not cut short" {
+  expect mistakes_in(table_of(["2026,110000001,A1,200000001,{"x".repeat(80)},1,0"])).is_empty()
+  expect mistakes_in(table_of(["2026,110000001,A1,200000001,{"x".repeat(81)},1,0"])).size == 1
+}
