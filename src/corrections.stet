@@ -84,9 +84,11 @@ pub spec fn after(held: Figures?, accepted: Change?) -> Figures? {
   }
 }
 
-// Applying the plan to what the agency holds gives exactly the client's figures.
-pub proof fn plan_gives_the_clients_figures(held: Returns, wanted: Returns) {
-  claim apply(held, plan(held, wanted)) == wanted
+// Applying the plan's records, in any order, gives exactly the client's figures.
+pub proof fn plan_gives_the_clients_figures(held: Returns, wanted: Returns, changes: Changes) {
+  require changes == plan(held, wanted)
+
+  claim apply(held, changes) == wanted
 }
 
 // A payee that the agency already has right is never filed.
