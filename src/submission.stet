@@ -23,10 +23,7 @@ pub data Submission { header: Header, changes: Changes }
 
 pub fn write(submission: Submission) -> Text {
   ordered = records.in_filing_order(submission.changes)
-  payers = totals.by_payer(ordered.map(record => {
-    Entry { payer: record.identity.payer, figures: record.change.figures() }
-  }))
-
+  payers = totals.of_records(ordered)
   var text = ""
   add_line(edit text, "H{submission.header.year}{submission.header.number.zero_pad(4)}")
   for group in ordered.chunks_by(record => record.identity.payer[..]) {

@@ -1,5 +1,5 @@
 // Adds up records for each payer.
-import ./records { Figures, Identity, Tin }
+import ./records { Figures, Record, Returns, Tin }
 
 // The sums are in cents. Ten million of the largest amount wouldn't fit in an Int.
 pub data Totals { count: Int = 0, paid: i128 = 0, withheld: i128 = 0 }
@@ -22,6 +22,17 @@ pub fn by_payer(entries: [Entry]) -> Map<Tin, Totals> {
   }
 
   totals
+}
+
+pub fn of_records(filed: [Record]) -> Map<Tin, Totals> {
+  by_payer(filed.map(record => Entry {
+    payer: record.identity.payer,
+    figures: record.change.figures(),
+  }))
+}
+
+pub fn of_returns(returns: Returns) -> Map<Tin, Totals> {
+  by_payer(returns.map((identity, figures) => Entry { payer: identity.payer, figures }))
 }
 
 pub spec fn are_sums(totals: Totals, payer: Tin, entries: [Entry]) -> Bool {

@@ -1,0 +1,93 @@
+import ./agency { Rejected }
+import ./corrections
+import ./samples { ann, ann_married, bob, cy, figures }
+import ./submission { Header }
+
+fn sheet(agency: Agency, wanted: Returns) -> Text {
+  changes = corrections.plan(agency.held, wanted)
+  write(agency, wanted, Submission { header: Header { year: 2026, number: 2 }, changes })
+}
+
+test "the sheet gives each payer's totals, and the reason for each record" {
+  dee = samples.payee("D4", "200000004", "DEE FOX")
+  held: Returns = Map.of_pairs([
+    (cy(), figures(500)),
+    (ann(), figures(100_000)),
+    (bob(), figures(250_000, 10_000)),
+    (dee, figures(7)),
+  ])
+  wanted: Returns = Map.of_pairs([
+    (ann_married(), figures(100_000)),
+    (bob(), figures(250_001, 9_995)),
+    (dee, figures(7)),
+  ])
+  expect sheet(Agency { held }, wanted) == """
+    Explanation of submission 0002 of tax year 2026
+    1 original, 1 amended, 2 canceled; 1 unchanged and left out
+
+    Payer 110000001
+                                Records      Paid  Withheld
+      The agency holds                3  3,500.07    100.00
+      Net change                      0      0.01     -0.05
+      The client's table              3  3,500.08     99.95
+      Filed in this submission        3  3,500.01     99.95
+
+      Cancellation: ANN LEE, TIN 200000001, account A1
+        The identity has changed to ANN MOSS, TIN 200000001.
+        Removes 1,000.00 paid and 0.00 withheld.
+
+      Original: ANN MOSS, TIN 200000001, account A1
+        Refiled with a changed identity. It was ANN LEE, TIN 200000001.
+        Files 1,000.00 paid and 0.00 withheld.
+
+      Amendment: BOB RAY, TIN 200000002, account B2
+        Paid goes from 2,500.00 to 2,500.01, up 0.01.
+        Withheld goes from 100.00 to 99.95, down 0.05.
+
+    Payer 110000002
+                                Records   Paid  Withheld
+      The agency holds                1   5.00      0.00
+      Net change                     -1  -5.00      0.00
+      The client's table              0   0.00      0.00
+      Filed in this submission        1   0.00      0.00
+
+      Cancellation: CY O'HARA, TIN 200000003, account C3
+        This account is no longer in the table.
+        Removes 5.00 paid and 0.00 withheld.
+
+    """
+}
+
+test "every rejection is accounted for" {
+  rejected = Map.of_pairs([
+    (ann(), Rejected { change: :original(figures(100)), reason: "NO MATCH" }),
+    (bob(), Rejected { change: :original(figures(200)), reason: "" }),
+  ])
+  wanted: Returns =
+    Map.of_pairs([(ann_married(), figures(100)), (bob(), figures(200)), (cy(), figures(300))])
+  text = sheet(Agency { rejected }, wanted)
+  expect text.contains("""
+      Original: ANN MOSS, TIN 200000001, account A1
+        Sent in place of the rejected original for ANN LEE, TIN 200000001.
+        Files 1.00 paid and 0.00 withheld.
+
+      Original: BOB RAY, TIN 200000002, account B2
+        Sent again as an original.
+        Files 2.00 paid and 0.00 withheld.
+        The last notice rejected the original (no reason given).
+    """)
+  expect text.ends_with("""
+      Original: CY O'HARA, TIN 200000003, account C3
+        The agency has no return for this account.
+        Files 3.00 paid and 0.00 withheld.
+
+    Rejected last time, and not sent again because the table has changed
+      ANN LEE (TIN 200000001, account A1, payer 110000001)
+        The last notice rejected the original (NO MATCH).
+
+    """)
+}
+
+test "totals beyond an Int are still exact" {
+  expect dollars(i128(records.max_cents) * 100_000_000 + 5) == "999,999,999,999,000,000.05"
+}
