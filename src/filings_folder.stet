@@ -1,0 +1,81 @@
+// The folder that keeps one client's filings for one tax year. Each submission has a numbered
+// folder in it, which also holds its explanation and, once the agency answers, its notice.
+import file_trees
+import io
+import system
+import ./agency { Agency }
+import ./filing { Filing }
+import ./notice
+import ./records { Mistake }
+import ./submission
+
+// The files don't show for sure what the agency holds.
+pub data BadHistory { message: Text }
+
+const submission_file = "submission.txt"
+const explanation_file = "explanation.txt"
+const notice_file = "notice.txt"
+
+pub fn place_of(folder: Path, number: Int) -> Path { "{folder}/{number.zero_pad(4)}" }
+
+// Works out what the agency holds, from every submission and its notice.
+pub fn load(folder: Path) -> Agency {
+  var agency = Agency {}
+  numbered = io.list_names(folder).filter(name => name.bytes.all(byte => byte.is_digit()))
+  for index, name in numbered {
+    expected = (index + 1).zero_pad(4)
+    if name != expected {
+      fail BadHistory { message: "{folder}: expected submission {expected} next, but found {name}" }
+    }
+
+    agency = replay(agency, folder, index + 1)
+  }
+
+  agency
+}
+
+fn replay(take agency: Agency, folder: Path, number: Int) -> Agency {
+  sent_path: Path = "{place_of(folder, number)}/{submission_file}"
+  sent = submission.parse(io.read_text(sent_path)) catch Mistake(mistake) {
+    fail bad_line(sent_path, mistake)
+  }
+
+  if sent.header.number != number {
+    fail BadHistory { message: "{sent_path}: this is {sent.header}, in the wrong folder" }
+  }
+
+  if agency.latest is some(latest) and latest.year != sent.header.year {
+    fail BadHistory { message: "{sent_path}: this is {sent.header}, but it follows {latest}" }
+  }
+
+  notice_path: Path = "{place_of(folder, number)}/{notice_file}"
+  notice_text = io.read_text(notice_path) catch io.Error { reason: :missing, .. } {
+    fail BadHistory {
+      message: "{sent.header} is waiting for its notice; save that as {notice_path}",
+    }
+  }
+
+  rejections = notice.parse(notice_text, sent) catch mistake { fail bad_line(notice_path, mistake) }
+  agency.answering(sent, rejections) catch conflict {
+    fail BadHistory {
+      message: "{notice_path}: the earlier filings rule out accepting the record for {conflict.identity}",
+    }
+  }
+}
+
+fn bad_line(path: Path, mistake: Mistake) -> BadHistory {
+  BadHistory { message: "{path}:{mistake.line}: {mistake.message}" }
+}
+
+// Both files appear at once, in a new folder. This fails if the number is taken.
+pub fn add(folder: Path, next: Filing, sheet: Str) {
+  options = system.TreeOptions { max_total_bytes: next.text.size + sheet.size, mode: 0o666 }
+  file_trees.save_tree_with(
+    place_of(folder, next.submission.header.number),
+    options,
+    (edit tree) => {
+      tree.add_file(submission_file, fill: write => write(next.text))
+      tree.add_file(explanation_file, fill: write => write(sheet))
+    },
+  )
+}
