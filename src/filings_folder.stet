@@ -18,10 +18,21 @@ const notice_file = "notice.txt"
 
 pub fn place_of(folder: Path, number: Int) -> Path { "{folder}/{number.zero_pad(4)}" }
 
-// Works out what the agency holds, from every submission and its notice.
-pub fn load(folder: Path) -> Agency {
-  var agency = Agency {}
+// Works out what the agency holds, from every submission and its notice. An empty history
+// has to be asked for, because naming the wrong folder would otherwise file every payee again.
+pub fn load(folder: Path, is_first: Bool) -> Agency {
   numbered = io.list_names(folder).filter(name => name.bytes.all(byte => byte.is_digit()))
+  if numbered.is_empty() and not is_first {
+    fail BadHistory {
+      message: "{folder} has no submissions; if nothing was filed yet, use --first",
+    }
+  }
+
+  if is_first and not numbered.is_empty() {
+    fail BadHistory { message: "{folder} has submissions already, so leave out --first" }
+  }
+
+  var agency = Agency {}
   for index, name in numbered {
     expected = (index + 1).zero_pad(4)
     if name != expected {

@@ -1,10 +1,11 @@
-// refile FOLDER TABLE
+// refile [--first] [--dry-run] FOLDER TABLE
 //
 // Compares a client's table with the filings in a folder, and adds the next submission to it.
 import cli
 import error
 import io
 import system
+import ./agency { Agency }
 import ./client_table { BadTable, ClientTable }
 import ./explanation
 import ./filing { CannotFile }
@@ -14,26 +15,49 @@ import ./filings_folder { BadHistory }
 data Options {
   folder: cli.File,      // the client's submissions and notices for one tax year
   table_file: cli.File,  // the client's current figures, as CSV
+  first: Bool,           // start a folder: nothing has been filed for this client and year
+  dry_run: Bool,         // print the explanation sheet, and write nothing
 }
 
-Options is cli.Cli { folder as "FOLDER", table_file as "TABLE" }
+Options is cli.Cli {
+  folder as "FOLDER", table_file as "TABLE", dry_run as "-n --dry-run"
+}
 
 const refused: u8 = 1
 const file_error: u8 = 2
+const nothing_to_file = "Nothing to file: the agency holds the table's figures."
 
 fn run(options: Options) {
+  claim if options.dry_run {
+    filings_folder.add never called and io.make_folders never called
+  }
+
   folder = options.folder.path()
   client = client_table.parse(io.read_text(options.table_file.path()))
+  if options.dry_run {
+    is_new = options.first and not io.exists(folder)
+    preview(if is_new { Agency {} } else { filings_folder.load(folder, options.first) }, client)
+    return
+  }
+
+  if options.first { io.make_folders(folder) }
   _lock = io.lock("{folder}/")
-  agency = filings_folder.load(folder)
+  agency = filings_folder.load(folder, options.first)
   next = filing.prepare(agency, client) else {
-    Console.print("Nothing to file: the agency holds the table's figures.")
+    Console.print(nothing_to_file)
     return
   }
 
   filings_folder.add(folder, next, explanation.write(agency, client.wanted, next.submission))
   place = filings_folder.place_of(folder, next.submission.header.number)
   Console.print("Wrote {place}: {explanation.summary(client.wanted, next.submission.changes)}")
+}
+
+fn preview(agency: Agency, client: ClientTable) {
+  Console.print(match filing.prepare(agency, client) {
+    some(next) => explanation.write(agency, client.wanted, next.submission).trim_end()
+    none => nothing_to_file
+  })
 }
 
 // Prints the message on standard error, with any control characters escaped, and returns the code.

@@ -22,11 +22,12 @@ fn answer(number: Str, rejected: Str? = none) {
 }
 
 fn refile() -> CommandResult { run_command("acme table.csv") }
+fn file_first() -> CommandResult { run_command("--first acme table.csv") }
 
 // Files Ann and Bob, has them accepted, and then changes Bob's amount in the table.
 fn with_history(scene: fn()) {
   with_tool(() => {
-    expect refile().exit_code == 0
+    expect file_first().exit_code == 0
     answer("0001")
     write_file("table.csv", table_of([ann_row, bob_row.replace("2500.00", "2500.01")]))
     scene()
@@ -39,7 +40,7 @@ fn refusal(message: Str) -> CommandResult {
 
 test "a season of filing, rejection and correction ends in agreement" with scenarios {
   with_tool(() => {
-    expect refile().stdout
+    expect file_first().stdout
       == "Wrote acme/0001: 2 original, 0 amended, 0 canceled; 0 unchanged and left out\n"
     answer("0001", rejected: "BOB")
 
@@ -57,6 +58,27 @@ test "a season of filing, rejection and correction ends in agreement" with scena
     expect refile()
       == CommandResult { stdout: "Nothing to file: the agency holds the table's figures.\n" }
     expect read_file("acme/0004/submission.txt") is none
+  })
+}
+
+test "a folder with no history needs --first, and one with a history refuses it" with scenarios {
+  with_tool(() => {
+    expect refile() == refusal("acme has no submissions; if nothing was filed yet, use --first")
+    expect file_first().exit_code == 0
+    expect file_first() == refusal("acme has submissions already, so leave out --first")
+    expect run_command("--first clients/new table.csv").stdout.starts_with("Wrote clients/new/0001")
+  })
+}
+
+test "a dry run prints the sheet that a real run then saves" with scenarios {
+  with_history(() => {
+    preview = run_command("--dry-run acme table.csv")
+    expect read_file("acme/0002/submission.txt") is none
+    expect refile().exit_code == 0
+    expect preview == CommandResult { stdout: contents("acme/0002/explanation.txt") }
+
+    expect run_command("-n --first new table.csv").stdout.contains("2 original")
+    expect run_command("new table.csv").stderr.contains("no such file or folder")
   })
 }
 

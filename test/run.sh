@@ -13,8 +13,9 @@ answer() {
   sed -n 's/^H/N/p; s/^[OAC]/A&/p' "acme/$1/submission.txt" | sed "$2" > "acme/$1/notice.txt"
 }
 
-mkdir acme
-"$PROGRAM" acme table.csv | grep -F '2 original, 0 amended, 0 canceled'
+"$PROGRAM" --first --dry-run acme table.csv | grep -F 'Original: ANN LEE'
+test ! -e acme
+"$PROGRAM" --first acme table.csv | grep -F '2 original, 0 amended, 0 canceled'
 test -z "$(awk 'length != 143' acme/0001/submission.txt)"
 
 code=0
