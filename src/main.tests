@@ -174,3 +174,91 @@ test "two runs at once act as if one ran after the other" with scenarios {
     check_concurrent("acme table.csv", "acme other.csv")
   })
 }
+
+// A model of a season. Its agency reads submissions by FORMAT.md's columns, and calls none of the
+// program's code. There are few values of each kind, so that edits often meet earlier ones.
+type Pick = Int where 0 <= it <= 1
+type Amount = Int where 0 <= it <= 2
+data Slot { payer: Pick, account: Pick }
+data Row { tin: Pick, name: Pick, paid: Amount, withheld: Amount }
+
+// The client sets or removes some rows. Then the agency rejects the records whose bits are set.
+data Round { edits: List<(Slot, Row?)>, rejected: u8 }
+type Season = List<Round> where it.size <= 6
+
+const model_dollars: List<Text> = ["0", "0.01", "9999999999.99"]
+const model_cents: List<Text> = ["000000000000", "000000000001", "999999999999"]
+
+fn model_table(rows: Map<Slot, Row>) -> Text {
+  table_of(rows.map((slot, row) => {
+    "2026,11000000{slot.payer},a{slot.account},20000000{row.tin},Payee {row.name},"
+      + "{model_dollars[row.paid]},{model_dollars[row.withheld]}"
+  }))
+}
+
+// Maps the identity columns of each row's record to its amount columns.
+fn model_returns(rows: Map<Slot, Row>) -> Map<Text, Text> {
+  Map.of_pairs(rows.map((slot, row) => {
+    identity = "11000000{slot.payer}A{slot.account}".pad_end(29)
+      + "20000000{row.tin}PAYEE {row.name}".pad_end(89)
+    (identity, model_cents[row.paid] + model_cents[row.withheld])
+  }))
+}
+
+fn is_record(line: Str) -> Bool { line[0] is 'O' | 'A' | 'C' }
+
+fn model_accept(edit held: Map<Text, Text>, record: Str) {
+  identity = record[1..119]
+  expect held.has(identity) == (record[0] != 'O')
+  if record[0] == 'C' { _ = held.swap_remove(identity) } else { held[identity] = record[119..] }
+}
+
+fn number_in(columns: Str) -> Int { columns.to_int() else panic("{columns} isn't a number") }
+
+fn expect_totals(sent: Str) {
+  for payer in ["110000000", "110000001"] {
+    own = sent.lines().filter(line => is_record(line) and line[1..10] == payer)
+    stated = sent.lines().filter(line => line.starts_with("T{payer}"))
+    expect stated.size == min(own.size, 1)
+    for line in stated {
+      expect number_in(line[10..22]) == own.size
+      expect number_in(line[22..46]) == own.sum(record => number_in(record[119..131]))
+      expect number_in(line[46..70]) == own.sum(record => number_in(record[131..143]))
+    }
+  }
+}
+
+test "every submission of a season agrees with a model of the agency" (season: Season)
+    with scenarios {
+  with_tool(() => {
+    var rows = Map<Slot, Row>(), held = Map<Text, Text>(), filed = 0
+    for round in season {
+      for (slot, edited) in round.edits {
+        if edited is some(row) { rows[slot] = row } else { _ = rows.swap_remove(slot) }
+      }
+
+      wanted = model_returns(rows)
+      write_file("table.csv", model_table(rows))
+      expect (if filed == 0 { file_first() } else { refile() }).exit_code == 0
+      place = "acme/{(filed + 1).zero_pad(4)}"
+      expect (read_file("{place}/submission.txt") is none) == (held == wanted)
+      if held == wanted { continue }
+      filed += 1
+
+      sent = contents("{place}/submission.txt")
+      expect_totals(sent)
+      var all_accepted = copy held, notice = "N{sent[1..9]}\n"
+      for at, record in sent.lines().filter(is_record) {
+        identity = record[1..119]
+        expect held.get(identity) != wanted.get(identity)
+        model_accept(edit all_accepted, record)
+        is_rejected = ((round.rejected >> (at % 8)) & 1) == 1
+        notice.add(if is_rejected { "R{record}\n" } else { "A{record}\n" })
+        if not is_rejected { model_accept(edit held, record) }
+      }
+
+      expect all_accepted == wanted
+      write_file("{place}/notice.txt", notice)
+    }
+  })
+}
