@@ -23,6 +23,17 @@ Options is cli.Cli {
   folder as "FOLDER", table_file as "TABLE", dry_run as "-n --dry-run"
 }
 
+// The program reads, locks and makes folders. Its only way to write a file is `add`, which makes a
+// new folder and never replaces one.
+claim never uses files except [
+  io.read_text,
+  io.list_names,
+  io.exists,
+  io.lock,
+  io.make_folders,
+  filings_folder.add,
+]
+
 const refused: u8 = 1
 const file_error: u8 = 2
 const nothing_to_file = "Nothing to file: the agency holds the table's figures."
@@ -30,6 +41,15 @@ const nothing_to_file = "Nothing to file: the agency holds the table's figures."
 fn run(options: Options) {
   claim if options.dry_run {
     filings_folder.add never called and io.make_folders never called
+  }
+
+  // A submission is only saved if it was prepared from a good table and a complete history.
+  claim before filings_folder.add(_, saved, _) {
+    any client_table.parse(_) returned client {
+      any filings_folder.load(_, _) returned agency {
+        filing.prepare(agency, client) returned some(saved)
+      }
+    }
   }
 
   folder = options.folder.path()
