@@ -30,6 +30,7 @@
   retyping one that way is no change. One that's too long, or in another script, is refused.
 - Two rows with the same payer and account are refused, and never added together.
 - Rows whose cells are all blank are skipped.
-- Numbered folders have to run from 0001 with no gap. Other names in the folder are ignored.
+- Numbered folders have to run from 0001 with no gap. Other names in the folder are ignored,
+  except that a visible folder with a submission.txt in it is refused.
 - A history that contradicts itself, such as a second accepted original for one identity, is refused.
 - A second run on the same folder waits for the first.

@@ -21,7 +21,7 @@ pub fn place_of(folder: Path, number: Int) -> Path { "{folder}/{number.zero_pad(
 // Works out what the agency holds, from every submission and its notice. An empty history
 // has to be asked for, because naming the wrong folder would otherwise file every payee again.
 pub fn load(folder: Path, is_first: Bool) -> Agency {
-  numbered = io.list_names(folder).filter(name => name.bytes.all(byte => byte.is_digit()))
+  numbered = numbered_names(folder)
   if numbered.is_empty() and not is_first {
     fail BadHistory {
       message: "{folder} has no submissions; if nothing was filed yet, use --first",
@@ -43,6 +43,26 @@ pub fn load(folder: Path, is_first: Bool) -> Agency {
   }
 
   agency
+}
+
+// A submission whose folder was renamed may still have been sent, so it can't just be skipped. A
+// hidden folder can, since that's what a save leaves if it's killed.
+fn numbered_names(folder: Path) -> List<Text> {
+  var numbered = List<Text>()
+  for entry in io.list(folder) {
+    name = entry.name
+    if name.bytes.all(byte => byte.is_digit()) {
+      numbered.push(name)
+    } else if entry.stat.kind is :folder
+        and not name.starts_with(".")
+        and io.exists("{folder}/{name}/{submission_file}") {
+      fail BadHistory {
+        message: "{folder}/{name} holds a submission, but isn't named by its number",
+      }
+    }
+  }
+
+  numbered
 }
 
 fn replay(take agency: Agency, folder: Path, number: Int) -> Agency {

@@ -27,7 +27,7 @@ Options is cli.Cli {
 // new folder and never replaces one.
 claim never uses files except [
   io.read_text,
-  io.list_names,
+  io.list,
   io.exists,
   io.lock,
   io.make_folders,

@@ -8,7 +8,7 @@ const bob_row = "2026,110000001,B2,200000002,Bob Ray,2500.00,100.00"
 
 fn with_tool(scene: fn()) {
   rows = table_of([ann_row, bob_row])
-  files: List<(Str, [u8])> = [("table.csv", rows.bytes), ("acme/about.txt", "ignored".bytes)]
+  files: List<(Str, [u8])> = [("table.csv", rows.bytes), ("acme/letters/a.txt", "ignored".bytes)]
   scenarios.run(main, autostart: false, files: files, scene)
 }
 
@@ -99,7 +99,15 @@ fn copy_first(folder: Str, header: Str) {
   }
 }
 
-type Muddle = gap | misnamed | misplaced | other_year | filed_twice | cut_submission | cut_notice
+type Muddle =
+  | gap
+  | misnamed
+  | renamed
+  | misplaced
+  | other_year
+  | filed_twice
+  | cut_submission
+  | cut_notice
 
 test "a history that doesn't hold together is refused" with scenarios {
   muddle = each(Muddle.all)
@@ -112,6 +120,10 @@ test "a history that doesn't hold together is refused" with scenarios {
       :misnamed => {
         copy_first("2", "20260002")
         "acme: expected submission 0002 next, but found 2"
+      }
+      :renamed => {
+        copy_first("0002 sent", "20260002")
+        "acme/0002 sent holds a submission, but isn't named by its number"
       }
       :misplaced => {
         copy_first("0002", "20260001")
