@@ -1,10 +1,17 @@
 // Reads the lines of a fixed-width file, a field at a time.
+import ./layout
 import ./records { Mistake }
 
 // The part of a line that hasn't been read yet.
-pub type Line { pub readonly number: Int, rest: Str }
+pub type Line { pub readonly number: Int, pub readonly rest: Str }
+  claim every byte in @rest.bytes { ' ' <= byte <= '~' }
 
 pub fn lines(text: Str) -> List<Line> {
+  // Only blank lines are left out.
+  claim if succeeds {
+    result.map(line => line.rest) == text.lines().filter(line => not line.is_blank())
+  }
+
   var found = List<Line>()
   for index, line in text.lines() {
     if not line.bytes.all(byte => byte is ' '..='~') {
@@ -27,6 +34,9 @@ pub fn Line.reads(self, text: Str) -> Bool { @rest.trim_end() == text }
 // Reads a field, without the spaces that pad it. An editor may have trimmed those at the line's
 // end.
 pub fn Line.text(edit self, width: Size) -> Text {
+  claim result == (old @rest).bytes[..min(width, old @rest.size)].trim_end_chars(" ")
+  claim @rest == (old @rest).bytes[min(width, old @rest.size)..]
+
   field = @rest.first_bytes(width)
   @rest = @rest[field.size..]
   field.trim_end()
@@ -36,6 +46,12 @@ pub fn Line.remaining_text(edit self) -> Text { @text(@rest.size) }
 
 // Reads a field that has a digit in every column.
 pub fn Line.digits(edit self, width: Size) -> Int? {
+  claim if result is some(number) {
+    width >= 1 and layout.number_in(old @rest, 1, width) == number
+  }
+
+  claim @rest == (old @rest).bytes[min(width, old @rest.size)..]
+
   field = @text(width)
   if field.size == width { field.bytes.parse_digits(10) } else { none }
 }

@@ -53,3 +53,14 @@ test "a notice for something else is refused" {
   expect mistake_after(2, "AO", "?O") == "2: a verdict has to begin with A or R"
   expect mistake_after(3, "RC", "AC") == "3: an accepted record can't have a reason for rejection"
 }
+
+test "a notice that's cut short anywhere before its last reason is refused" {
+  notice = sample_lines().join("\n").trim_suffix("NO MATCH")
+  for size in 0..notice.size { expect parse(notice[..size], sent()) fails Mistake { .. } }
+}
+
+test "a record can't be both accepted and rejected" {
+  lines = sample_lines()
+  reversed = each("R{lines[1][1..]}", "A{lines[2][1..144]}")
+  expect mistake_in(lines + [reversed]) == "4: this record has a verdict already"
+}

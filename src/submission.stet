@@ -1,5 +1,6 @@
 // The fixed-width file that's sent to the agency. FORMAT.md gives its columns.
 import ./fixed_width { Line }
+import ./layout
 import ./records { Account, Cents, Change, Changes, Figures, Identity, Mistake, Name, Record, Tin }
 import ./records { account_width, name_width, tin_width }
 import ./totals { Entry, Totals }
@@ -106,6 +107,10 @@ fn check_totals(line: Line, entries: [Entry]) {
 
 // Reads a file's first line, which has to begin with `kind`.
 pub fn parse_header(lines: [Line], kind: Str) -> Header {
+  claim if succeeds {
+    lines.size > 0 and layout.is_header(lines[0].rest, kind, result.year, result.number)
+  }
+
   var line = lines.first() else fail Mistake { line: 1, message: "the file is empty" }
   mistake = line.mistake("expected a header: {kind}, the tax year and the submission's number")
   if line.text(1) != kind { fail mistake }
@@ -116,6 +121,10 @@ pub fn parse_header(lines: [Line], kind: Str) -> Header {
 }
 
 pub fn parse_record(edit line: Line) -> Record {
+  claim if succeeds {
+    layout.is_record(old line.rest, result.identity, result.change)
+  }
+
   kind = line.text(1)
   payer = Tin.of(line.text(tin_width)) else fail bad_field(line, "payer's TIN")
   account = Account.of(line.text(account_width)) else fail bad_field(line, "account number")

@@ -1,0 +1,58 @@
+// What FORMAT.md says that a line means, for claims to use. The column numbers are copied from
+// there, and none of this is shared with the code that writes or reads the lines.
+import ./records { Change, Identity }
+
+// Columns count from 1, and a line may stop short of them.
+pub spec fn columns(line: [u8], first: Int, last: Int) -> [u8] {
+  require 1 <= first <= last
+
+  line[min(first - 1, line.size)..min(last, line.size)]
+}
+
+pub spec fn text_in(line: [u8], first: Int, last: Int) -> [u8] {
+  require 1 <= first <= last
+
+  columns(line, first, last).trim_end_chars(" ")
+}
+
+// This is none unless every column has a digit.
+pub spec fn number_in(line: [u8], first: Int, last: Int) -> Int? {
+  require 1 <= first <= last
+
+  if line.size < last { return none }
+  digits = columns(line, first, last)
+  if every byte in digits { '0' <= byte <= '9' } { value_of_digits(digits, 10) } else { none }
+}
+
+pub spec fn is_header(line: [u8], kind: [u8], year: Int, number: Int) -> Bool {
+  text_in(line, 1, 1) == kind and number_in(line, 2, 5) == year and number_in(line, 6, 9) == number
+}
+
+pub spec fn is_for(line: [u8], identity: Identity) -> Bool {
+  text_in(line, 2, 10) == identity.payer
+    and text_in(line, 11, 30) == identity.account
+    and text_in(line, 31, 39) == identity.tin
+    and text_in(line, 40, 119) == identity.name
+}
+
+pub spec fn asks(line: [u8], change: Change) -> Bool {
+  kind = text_in(line, 1, 1)
+  paid = number_in(line, 120, 131)
+  withheld = number_in(line, 132, 143)
+  match change {
+    :original(figures) => kind == "O" and paid == figures.paid and withheld == figures.withheld
+    :amended(figures) => kind == "A" and paid == figures.paid and withheld == figures.withheld
+    :canceled => kind == "C" and paid == 0 and withheld == 0
+  }
+}
+
+pub spec fn is_record(line: [u8], identity: Identity, change: Change) -> Bool {
+  opaque
+
+  is_for(line, identity) and asks(line, change)
+}
+
+// A notice's line, with the verdict A or R, that quotes this record.
+pub spec fn is_verdict(line: [u8], verdict: [u8], identity: Identity, change: Change) -> Bool {
+  line.size > 0 and text_in(line, 1, 1) == verdict and is_record(line[1..], identity, change)
+}
