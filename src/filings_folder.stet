@@ -18,10 +18,34 @@ const notice_file = "notice.txt"
 
 pub fn place_of(folder: Path, number: Int) -> Path { "{folder}/{number.zero_pad(4)}" }
 
+fn file_of(folder: Path, number: Int, name: Str) -> Path { "{place_of(folder, number)}/{name}" }
+
 // Works out what the agency holds, from every submission and its notice. An empty history
 // has to be asked for, because naming the wrong folder would otherwise file every payee again.
 pub fn load(folder: Path, is_first: Bool) -> Agency {
-  numbered = numbered_names(folder)
+  // The submissions are replayed from 0001 on, once each, and each starts where the last one ended.
+  claim before replay(start, from, number) {
+    from == folder and number == replay.calls.size + 1 and is_replayed_so_far(start)
+  }
+
+  claim if succeeds { replay never failed and is_replayed_so_far(result) }
+
+  // Those are all of the numbered names in the folder.
+  claim if succeeds {
+    any io.list_names(listed) returned names {
+      found = names.filter(name => is_numbered(name))
+      listed == folder
+        and found.size == replay.calls.size
+        and every index, name in found { name == zero_padded(index + 1, 4) }
+    }
+  }
+
+  claim if succeeds { is_first == (replay never called) }
+
+  refuse_renamed(folder)
+
+  // `io.list` would leave out a name that a damaged disk can't look up.
+  numbered = io.list_names(folder).filter(name => is_numbered(name))
   if numbered.is_empty() and not is_first {
     fail BadHistory {
       message: "{folder} has no submissions; if nothing was filed yet, use --first",
@@ -34,6 +58,9 @@ pub fn load(folder: Path, is_first: Bool) -> Agency {
 
   var agency = Agency {}
   for index, name in numbered {
+    invariant replay.calls.size == index and replay never failed and is_replayed_so_far(agency)
+    invariant every i in 0..index { numbered[i] == zero_padded(i + 1, 4) }
+
     expected = (index + 1).zero_pad(4)
     if name != expected {
       fail BadHistory { message: "{folder}: expected submission {expected} next, but found {name}" }
@@ -45,15 +72,28 @@ pub fn load(folder: Path, is_first: Bool) -> Agency {
   agency
 }
 
+// This is what the latest `replay` gave, or before the first, an agency that holds nothing.
+spec fn is_replayed_so_far(agency: Agency) -> Bool {
+  if replay called {
+    last replay returned latest and identical(latest, agency)
+  } else {
+    agency.held.is_empty() and agency.latest is none and agency.rejected.is_empty()
+  }
+}
+
+fn is_numbered(name: Str) -> Bool {
+  claim result == every byte in name.bytes { '0' <= byte <= '9' }
+
+  name.bytes.all(byte => byte.is_digit())
+}
+
 // A submission whose folder was renamed may still have been sent, so it can't just be skipped. A
 // hidden folder can, since that's what a save leaves if it's killed.
-fn numbered_names(folder: Path) -> List<Text> {
-  var numbered = List<Text>()
+fn refuse_renamed(folder: Path) {
   for entry in io.list(folder) {
     name = entry.name
-    if name.bytes.all(byte => byte.is_digit()) {
-      numbered.push(name)
-    } else if entry.stat.kind is :folder
+    if not is_numbered(name)
+        and entry.stat.kind is :folder
         and not name.starts_with(".")
         and io.exists("{folder}/{name}/{submission_file}") {
       fail BadHistory {
@@ -61,12 +101,29 @@ fn numbered_names(folder: Path) -> List<Text> {
       }
     }
   }
-
-  numbered
 }
 
 fn replay(take agency: Agency, folder: Path, number: Int) -> Agency {
-  sent_path: Path = "{place_of(folder, number)}/{submission_file}"
+  // The submission is the one in this numbered folder, and the verdicts are those of its notice.
+  claim before Agency.answering(earlier, sent, _) {
+    identical(earlier, old agency)
+      and sent.header.number == number
+      and last submission.parse(text) returned parsed
+      and identical(parsed, sent)
+      and io.read_text(file_of(folder, number, submission_file)) returned text
+  }
+
+  claim before Agency.answering(_, sent, rejections) {
+    last notice.parse(text, answered) returned parsed
+      and identical((answered, parsed), (sent, rejections))
+      and io.read_text(file_of(folder, number, notice_file)) returned text
+  }
+
+  claim if succeeds {
+    last Agency.answering returned answered and identical(result, answered)
+  }
+
+  sent_path = file_of(folder, number, submission_file)
   sent = submission.parse(io.read_text(sent_path)) catch Mistake(mistake) {
     fail bad_line(sent_path, mistake)
   }
@@ -79,7 +136,7 @@ fn replay(take agency: Agency, folder: Path, number: Int) -> Agency {
     fail BadHistory { message: "{sent_path}: this is {sent.header}, but it follows {latest}" }
   }
 
-  notice_path: Path = "{place_of(folder, number)}/{notice_file}"
+  notice_path = file_of(folder, number, notice_file)
   notice_text = io.read_text(notice_path) catch io.Error { reason: :missing, .. } {
     fail BadHistory {
       message: "{sent.header} is waiting for its notice; save that as {notice_path}",

@@ -28,6 +28,7 @@ Options is cli.Cli {
 claim never uses files except [
   io.read_text,
   io.list,
+  io.list_names,
   io.exists,
   io.lock,
   io.make_folders,

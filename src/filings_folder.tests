@@ -1,0 +1,44 @@
+import system { FakeDisk }
+import unix { FakeProcess }
+import ./client_table { ClientTable }
+import ./records { Cents, Returns }
+import ./samples { ann, figures, notice_for }
+
+with Fs, Disk, FileInfo, FileControl = FakeDisk.new(), Process = FakeProcess.new()
+
+fn paying_ann(paid: Cents) -> Returns { Map.of_pairs([(ann(), figures(paid))]) }
+
+fn filing_for(agency: Agency, paid: Cents) -> Filing {
+  filing.prepare(agency, ClientTable { year: 2026, wanted: paying_ann(paid) })
+    else panic("the amount has changed")
+}
+
+// Files a new amount for Ann this many times, and has each one accepted.
+fn file_amounts(count: Cents) {
+  io.make_folders("acme")
+  for paid in 1..=count {
+    next = filing_for(load("acme", is_first: paid == 1), paid)
+    add("acme", next, "sheet")
+    io.save(file_of("acme", paid, notice_file), notice_for(next.text, _ => false))
+  }
+}
+
+test "the tenth submission is replayed after the ninth" {
+  file_amounts(11)
+  expect load("acme", is_first: false).held == paying_ann(11)
+}
+
+test "a submission isn't overlooked when a damaged disk can't look up its folder" {
+  file_amounts(1)
+  Fs.list_with_stat.answer_next(:ok([]))
+  expect load("acme", is_first: false).held == paying_ann(1)
+}
+
+test "a submission never replaces the one that has its number" {
+  file_amounts(1)
+  sent = io.read_text("acme/0001/submission.txt")
+  expect add("acme", filing_for(Agency {}, 2), "other sheet") fails
+  expect io.read_text("acme/0001/submission.txt") == sent
+  expect io.read_text("acme/0001/explanation.txt") == "sheet"
+  expect io.list_names("acme") == ["0001"]
+}
