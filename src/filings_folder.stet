@@ -157,6 +157,15 @@ fn bad_line(path: Path, mistake: Mistake) -> BadHistory {
 
 // Both files appear at once, in a new folder. This fails if the number is taken.
 pub fn add(folder: Path, next: Filing, sheet: Str) {
+  claim before file_trees.save_tree_with(place, options, _) {
+    place == place_of(folder, next.submission.header.number)
+      and options.durable
+      and not options.replace_target
+  }
+
+  claim succeeds == file_trees.save_tree_with returned _
+  claim never uses files except [file_trees.save_tree_with, file_trees.TreeWriter.add_file]
+
   options = system.TreeOptions { max_total_bytes: next.text.size + sheet.size, mode: 0o666 }
   file_trees.save_tree_with(
     place_of(folder, next.submission.header.number),

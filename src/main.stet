@@ -35,6 +35,8 @@ claim never uses files except [
   filings_folder.add,
 ]
 
+claim never uses filings_folder.add except [run]
+
 const refused: u8 = 1
 const file_error: u8 = 2
 const nothing_to_file = "Nothing to file: the agency holds the table's figures."
@@ -44,14 +46,42 @@ fn run(options: Options) {
     filings_folder.add never called and io.make_folders never called
   }
 
-  // A submission is only saved if it was prepared from a good table and a complete history.
-  claim before filings_folder.add(_, saved, _) {
-    any client_table.parse(_) returned client {
-      any filings_folder.load(_, _) returned agency {
-        filing.prepare(agency, client) returned some(saved)
-      }
+  // What's prepared, in a dry run too, comes from the table and the folder that were named.
+  claim before filing.prepare(_, client) {
+    last client_table.parse(text) returned parsed
+      and identical(parsed, client)
+      and io.read_text(options.table_file.path()) returned text
+  }
+
+  claim before filing.prepare(agency, _) {
+    if filings_folder.load called {
+      last filings_folder.load(options.folder.path(), options.first) returned loaded
+        and identical(loaded, agency)
+    } else {
+      options.dry_run
+        and options.first
+        and io.exists(options.folder.path()) returned false
+        and agency.held.is_empty()
     }
   }
+
+  // Only that is saved: once, in the same folder, and with its own sheet.
+  claim before filings_folder.add(folder, saved, sheet) {
+    folder == options.folder.path()
+      and filings_folder.add never called
+      and last filing.prepare(history, client) returned some(prepared)
+      and identical(prepared, saved)
+      and explanation.write(history, client.wanted, saved.submission) returned sheet
+  }
+
+  // A real run only succeeds without saving a submission if the agency already agrees.
+  claim if succeeds and not options.dry_run {
+    filings_folder.add returned _
+      or any filing.prepare(agency, client) returned _ { agency.held == client.wanted }
+  }
+
+  // A bad table doesn't even get a folder made.
+  claim before io.make_folders(_, _) { client_table.parse returned _ }
 
   folder = options.folder.path()
   client = client_table.parse(io.read_text(options.table_file.path()))
@@ -87,6 +117,12 @@ fn report(exit_code: u8, message: Str) -> u8 {
 }
 
 fn main() -> u8 {
+  claim before run(options) {
+    run never called and last cli.read<Options> returned given and identical(given, options)
+  }
+
+  claim if run called { (result == 0) == (run returned _) }
+
   options = cli.read<Options>("refile") catch e { return cli.report(e) }
   run(options) catch failure {
     return match failure {
