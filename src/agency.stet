@@ -27,6 +27,17 @@ pub fn Agency.answering(take self, sent: Submission, rejections: Rejections) -> 
     }
   }
 
+  // The next submission is numbered from this one, and its sheet can give every rejection.
+  claim if succeeds { result.latest == sent.header }
+  claim if succeeds {
+    every identity: Identity {
+      result.rejected.get(identity)?.change
+          == (if rejections.has(identity) { sent.changes.get(identity) } else { none })
+        and (not result.rejected.has(identity)
+          or result.rejected[identity].reason == rejections[identity])
+    }
+  }
+
   // It only fails if the agency is said to have accepted a record that it couldn't have.
   claim succeeds == every identity, change in sent.changes {
     rejections.has(identity) or corrections.can_accept(old @held, identity, change)

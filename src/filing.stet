@@ -28,6 +28,21 @@ pub fn prepare(agency: Agency, client: ClientTable) -> Filing? {
       and corrections.apply(agency.held, submission.parse(filing.text).changes) == client.wanted
   }
 
+  // It has the next number and the table's year, and so does its text.
+  claim if succeeds and result is some(filing) {
+    header = filing.submission.header
+    submission.parse(filing.text) == filing.submission
+      and header.number == (agency.latest?.number else 0) + 1
+      and header.year == (agency.latest?.year else header.year)
+      and header.year == (client.year else header.year)
+  }
+
+  // Only another year's table is refused, or a change after submission 9999.
+  claim fails
+    == (agency.latest is some(latest)
+      and ((client.year is some(year) and year != latest.year)
+        or (latest.number == 9999 and agency.held != client.wanted)))
+
   if agency.latest is some(latest) and client.year is some(year) and year != latest.year {
     fail CannotFile.other_year(latest.year, year)
   }
