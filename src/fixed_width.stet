@@ -28,9 +28,6 @@ pub fn Line.mistake(self, take message: Text) -> Mistake { Mistake { line: @numb
 
 pub fn Line.starts_with(self, prefix: Str) -> Bool { @rest.starts_with(prefix) }
 
-// Tests whether the rest of the line is this text, apart from its padding.
-pub fn Line.reads(self, text: Str) -> Bool { @rest.trim_end() == text }
-
 // Reads a field, without the spaces that pad it. An editor may have trimmed those at the line's
 // end.
 pub fn Line.text(edit self, width: Size) -> Text {

@@ -67,10 +67,38 @@ fn end_line(record_count: Int) -> Text { "Z{record_count.zero_pad(count_width)}"
 
 // Reads a submission, and refuses one that's cut short or doesn't add up.
 pub fn parse(text: Str) -> Submission {
+  claim if succeeds {
+    any line in text.lines() {
+      layout.is_header(line, "H", result.header.year, result.header.number)
+    }
+  }
+
+  // It gives the records that the text has, and no others.
+  claim if succeeds {
+    every identity: Identity {
+      every change: Change {
+        (result.changes.get(identity) == change)
+          == any line in text.lines() { layout.is_record(line, identity, change) }
+      }
+    }
+  }
+
   lines = fixed_width.lines(text)
   header = parse_header(lines, "H")
   var changes = Map<Identity, Change>(), untotaled = List<Entry>(), payers = Set<Tin>()
   for at in 1..lines.size {
+    invariant every identity, change in changes {
+      any i in 1..at { layout.is_record(lines[i].rest, identity, change) }
+    }
+
+    invariant every i in 0..at {
+      every identity: Identity {
+        every change: Change {
+          if layout.is_record(lines[i].rest, identity, change) { changes.get(identity) == change }
+        }
+      }
+    }
+
     var line = copy lines[at]
     if line.starts_with("T") {
       check_totals(line, untotaled)
@@ -78,10 +106,7 @@ pub fn parse(text: Str) -> Submission {
       untotaled.clear()
     } else if line.starts_with("Z") {
       if not untotaled.is_empty() { fail line.mistake("the last payer has no totals") }
-      if not line.reads(end_line(changes.size)) {
-        fail line.mistake("the end line should count {changes.size.with_noun("record", "records")}")
-      }
-
+      check_end(line, changes.size)
       if lines.get(at + 1) is some(extra) { fail extra.mistake("this comes after the end line") }
       return Submission { header, changes }
     } else {
@@ -96,13 +121,41 @@ pub fn parse(text: Str) -> Submission {
   fail lines[lines.size - 1].mistake("the file stops here, with no end line")
 }
 
-fn check_totals(line: Line, entries: [Entry]) {
+// This reads the line's fields. Comparing it with `totals_line` would miss a mistake in that.
+fn check_totals(take line: Line, entries: [Entry]) {
   if entries.is_empty() { fail line.mistake("these totals have no records above them") }
   payer = entries[0].payer
   payers = totals.by_payer(entries)
-  if payers.size > 1 or not line.reads(totals_line(payer, payers[payer])) {
+  is_right = payers.size == 1
+    and line.text(1 + tin_width) == "T{payer}"
+    and parse_totals(edit line) == payers[payer]
+  if not is_right {
     fail line.mistake("these totals don't match the records above them")
   }
+
+  line.finish()
+}
+
+fn parse_totals(edit line: Line) -> Totals? {
+  count = try line.digits(count_width)
+  paid = try parse_sum(edit line)
+  withheld = try parse_sum(edit line)
+  Totals { count, paid, withheld }
+}
+
+// A sum may not fit in an Int, so it's read in two halves.
+fn parse_sum(edit line: Line) -> i128? {
+  high = try line.digits(sum_width / 2)
+  low = try line.digits(sum_width / 2)
+  i128(high) * 10.pow(sum_width / 2) + low
+}
+
+fn check_end(take line: Line, record_count: Int) {
+  if line.text(1) != "Z" or line.digits(count_width) != record_count {
+    fail line.mistake("the end line should count {record_count.with_noun("record", "records")}")
+  }
+
+  line.finish()
 }
 
 // Reads a file's first line, which has to begin with `kind`.

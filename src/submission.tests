@@ -57,6 +57,9 @@ fn mistake_after(line: Int, from: Str, to: Str) -> Text {
 
 test "a damaged submission is refused, with the line and the reason" {
   expect mistake_after(1, "0002", "0000").starts_with("1: expected a header")
+  expect mistake_after(1, "2026", each("0999", "20X6")).starts_with("1: expected a header")
+  expect mistake_after(2, "A1", " A") == "2: the account number isn't valid"
+  expect mistake_after(2, "200000001", "20000001 ") == "2: the payee's TIN isn't valid"
   expect mistake_after(2, "0000000000000000000", "0000000000000000001")
     == "2: a cancellation's amounts have to be zeros"
   expect mistake_after(3, "O110", "X110") == "3: a record has to begin with O, A or C"
@@ -71,4 +74,32 @@ test "a damaged submission is refused, with the line and the reason" {
     == "5: these totals don't match the records above them"
   expect mistake_after(8, "4", "5") == "8: the end line should count 4 records"
   expect parse("") fails Mistake { line: 1, message: "the file is empty" }
+}
+
+test "a change to any column of a totals or end line is refused" {
+  at = each(4, 6, 7)
+  for column in 0..143 {
+    var lines = sample_lines()
+    line = copy lines[at]
+    lines[at] = line[..column] + (if line[column] == '1' { "2" } else { "1" }) + line[column + 1..]
+    expect parse(lines.join("\n")) fails Mistake { .. }
+  }
+}
+
+test "a payer's records can't be split between two totals" {
+  lines = sample_lines()
+  moved = [lines[5].replace("C3", "C4"), lines[6], "Z000000000005"]
+  expect parse((lines[..7] + moved).join("\n")) fails Mistake {
+    line: 9,
+    message: "this payer has totals already",
+  }
+}
+
+test "sums of more than twelve digits read back" {
+  most = Change.original(figures(records.max_cents, records.max_cents - 1))
+  changes: Changes = Map.of([ann(), ann_married(), bob()], identity => (identity, most))
+  written = Submission { header: Header { year: 2026, number: 1 }, changes }
+  expect write(written)
+    .contains("T110000001000000000003000000000002999999999997000000000002999999999994 ")
+  expect parse(write(written)) == written
 }
