@@ -38,7 +38,7 @@ pub fn write(agency: Agency, wanted: Returns, next: Submission) -> Text {
   }
 
   before = totals.of_returns(agency.held)
-  filed = totals.of_records(ordered)
+  filed = totals.of_changes(next.changes)
   after = totals.of_returns(wanted)
   var sheet = "Explanation of {next.header}\n{summary(wanted, next.changes)}\n"
   for payer in Set.of(before.keys() + after.keys()).keys().sorted() {

@@ -28,6 +28,11 @@ pub fn prepare(agency: Agency, client: ClientTable) -> Filing? {
       and corrections.apply(agency.held, submission.parse(filing.text).changes) == client.wanted
   }
 
+  // So what's proved of `write`, such as each payer's totals, is true of that text.
+  claim if succeeds and result is some(filing) {
+    filing.text == submission.write(filing.submission)
+  }
+
   // It has the next number and the table's year, and so does its text.
   claim if succeeds and result is some(filing) {
     header = filing.submission.header

@@ -53,6 +53,10 @@ pub data Record { identity: Identity, change: Change }
 // Returns the records in the order in which they're filed: by payer and account, with a
 // cancellation ahead of the original that replaces it.
 pub fn in_filing_order(changes: Changes) -> List<Record> {
+  claim result.size == changes.size
+  claim every record in result { changes.get(record.identity) == record.change }
+  claim every identity, change in changes { result.has(Record { identity, change }) }
+
   var ordered = changes.map((identity, change) => Record { identity, change })
   ordered.sort_by(
     record => (

@@ -1,11 +1,11 @@
 // The fixed-width file that's sent to the agency. FORMAT.md gives its columns.
 import ./fixed_width { Line }
 import ./layout
+import ./padding { add_line, digits, filled, padded }
 import ./records { Account, Cents, Change, Changes, Figures, Identity, Mistake, Name, Record, Tin }
 import ./records { account_width, name_width, tin_width }
 import ./totals { Entry, Totals }
 
-const line_width = 143
 const cents_width = 12
 const count_width = 12
 const sum_width = 24
@@ -23,26 +23,70 @@ pub Header is Shown {
 pub data Submission { header: Header, changes: Changes }
 
 pub fn write(submission: Submission) -> Text {
+  // Every record is written, and so are the true totals of its payer.
+  claim every identity, change in submission.changes {
+    (any line in result.bytes.line_list() { layout.is_record(line, identity, change) })
+      and any line in result.bytes.line_list() {
+        layout.is_totals(line, identity.payer, submission.changes)
+      }
+  }
+
+  // No record is written twice.
+  claim result.bytes.line_list().count(line => layout.has_record_kind(line))
+    == submission.changes.size
+
+  // Nothing else is written, so there's no stray record and no wrong totals line.
+  claim every line in result.bytes.line_list() { belongs_in(submission, line) }
+
   ordered = records.in_filing_order(submission.changes)
-  payers = totals.of_records(ordered)
+  payers = totals.of_changes(submission.changes)
   var text = ""
-  add_line(edit text, "H{submission.header.year}{submission.header.number.zero_pad(4)}")
-  for group in ordered.chunks_by(record => record.identity.payer[..]) {
-    for record in group { add_line(edit text, record_line(record)) }
-    payer = group[0].identity.payer
-    add_line(edit text, totals_line(payer, payers[payer]))
+  add_line(edit text, header_line(submission.header))
+  for at, record in ordered {
+    invariant text.ends_with("\n")
+    invariant text.bytes.line_list().count(line => layout.has_record_kind(line)) == at
+    invariant every line in text.bytes.line_list() { belongs_in(submission, line) }
+    invariant every done in ordered[..at] {
+      any line in text.bytes.line_list() { layout.is_record(line, done.identity, done.change) }
+    }
+
+    invariant every done in ordered[..at] {
+      (at < ordered.size and ordered[at].identity.payer == done.identity.payer)
+        or any line in text.bytes.line_list() {
+          layout.is_totals(line, done.identity.payer, submission.changes)
+        }
+    }
+
+    add_line(edit text, record_line(record))
+    payer = record.identity.payer
+    if at + 1 == ordered.size or ordered[at + 1].identity.payer != payer {
+      add_line(edit text, totals_line(payer, payers[payer]))
+    }
   }
 
   add_line(edit text, end_line(ordered.size))
   text
 }
 
-fn add_line(edit text: Text, line: Str) {
-  text.add(line.pad_end(line_width))
-  text.push('\n')
+spec fn belongs_in(submission: Submission, line: [u8]) -> Bool {
+  layout.is_full_line(line)
+    and (layout.is_header(line, "H", submission.header.year, submission.header.number)
+      or layout.is_end(line, submission.changes.size)
+      or any identity, change in submission.changes {
+        layout.is_record(line, identity, change)
+          or layout.is_totals(line, identity.payer, submission.changes)
+      })
+}
+
+fn header_line(header: Header) -> Text {
+  claim layout.is_full_line(result) and layout.is_header(result, "H", header.year, header.number)
+
+  filled("H{digits(header.year, 4)}{digits(header.number, 4)}")
 }
 
 fn record_line(record: Record) -> Text {
+  claim layout.is_full_line(result) and layout.is_record(result, record.identity, record.change)
+
   kind = match record.change {
     :original(_) => "O"
     :amended(_) => "A"
@@ -51,19 +95,31 @@ fn record_line(record: Record) -> Text {
 
   identity = record.identity
   figures = record.change.figures()
-  "{kind}{identity.payer}{identity.account.pad_end(account_width)}{identity.tin}"
-    + identity.name.pad_end(name_width)
-    + figures.paid.zero_pad(cents_width)
-    + figures.withheld.zero_pad(cents_width)
+  "{kind}{identity.payer}{padded(identity.account, account_width)}{identity.tin}"
+    + padded(identity.name, name_width)
+    + digits(figures.paid, cents_width)
+    + digits(figures.withheld, cents_width)
 }
 
 fn totals_line(payer: Tin, total: Totals) -> Text {
-  "T{payer}{total.count.zero_pad(count_width)}"
-    + total.paid.text().pad_start(sum_width, '0')
-    + total.withheld.text().pad_start(sum_width, '0')
+  proved require 0 <= total.count < 10.power(count_width)
+  proved require 0 <= total.paid < 10.power(sum_width), 0 <= total.withheld < 10.power(sum_width)
+  claim layout.is_full_line(result)
+  claim layout.states_totals(result, payer, total.count, total.paid, total.withheld)
+
+  line = "T{payer}"
+    + digits(total.count, count_width)
+    + digits(total.paid, sum_width)
+    + digits(total.withheld, sum_width)
+  filled(line)
 }
 
-fn end_line(record_count: Int) -> Text { "Z{record_count.zero_pad(count_width)}" }
+fn end_line(record_count: Int) -> Text {
+  proved require 0 <= record_count < 10.power(count_width)
+  claim layout.is_full_line(result) and layout.is_end(result, record_count)
+
+  filled("Z{digits(record_count, count_width)}")
+}
 
 // Reads a submission, and refuses one that's cut short or doesn't add up.
 pub fn parse(text: Str) -> Submission {
