@@ -29,7 +29,9 @@
 - Names and account numbers are filed in ASCII capitals, with accents and extra spaces dropped, so
   retyping one that way is no change. One that's too long, or in another script, is refused.
 - Two rows with the same payer and account are refused, and never added together.
-- Rows whose cells are all blank are skipped.
+- Rows whose cells are all blank are skipped. Any other row needs as many cells as the header.
+- Every bad row is reported, up to the first stray quote or other break in the CSV itself.
+- A header that repeats one of the seven columns is refused.
 - Numbered folders have to run from 0001 with no gap. Other names in the folder are ignored,
   except that a visible folder with a submission.txt in it is refused.
 - A history that contradicts itself, such as a second accepted original for one identity, is refused.

@@ -1,7 +1,12 @@
 // Reads the cells of the client's table, as people and spreadsheets write them. Nothing is rounded,
 // cut short or guessed.
 import unicode
-import ./records { Cents, Tin }
+import ./records { Account, Cents, Name, Tin }
+import ./submission { Year }
+
+pub fn year(cell: Str) -> Year? { Year.of(try cell.trim().to_int()) }
+pub fn account(cell: Str) -> Account? { Account.of(agency_spelling(cell)) }
+pub fn name(cell: Str) -> Name? { Name.of(agency_spelling(cell)) }
 
 // Reads 123456789, 123-45-6789 or 12-3456789.
 pub fn tin(cell: Str) -> Tin? { Tin.of(unicode.trim(cell).replace("-", "")) }
@@ -29,7 +34,7 @@ fn has_only_thousands_commas(whole: Str) -> Bool {
 // Spells a name or an account number as the agency would, so that one that's only retyped with
 // other capitals, spaces or accents is still the same. A character that has no such spelling is
 // left for the caller to refuse.
-pub fn agency_spelling(cell: Str) -> Text {
+fn agency_spelling(cell: Str) -> Text {
   var spelled = ""
   for char in unicode.upper(unicode.nfkd(cell.replace("´", "'"))).chars {
     if is_accent(char) or unicode.is_default_ignorable(char) { continue }

@@ -15,6 +15,8 @@ const columns: List<Text> = [
 ]
 
 data Row { year: Year, identity: Identity, figures: Figures }
+data Cell { column: Str, text: Str }
+data BadRow { message: Text }
 
 pub fn parse(text: Str) -> ClientTable {
   var mistakes = List<Mistake>()
@@ -30,82 +32,106 @@ pub fn parse(text: Str) -> ClientTable {
 // Returns the good rows, and adds a mistake for each of the others.
 fn parse_rows(text: Str, edit mistakes: List<Mistake>) -> ClientTable {
   var client = ClientTable { year: none, wanted: Map() }
-  var reader = csv.named_reader(text, ',')
-  reader.rename_columns(name => name.trim().lower_ascii().replace(" ", "_"))
-  missing = columns.filter(column => not reader.names.has(column))
-  if not missing.is_empty() {
-    mistakes.push(Mistake { line: 1, message: "the header lacks {missing.join(", ")}" })
+
+  // A `named_reader` would stop at the first row of another length, even a blank one.
+  var reader = csv.reader(text, ',')
+  names = if reader.next() { column_names(reader.row) } else { [] }
+  if header_mistake(names) is some(message) {
+    mistakes.push(Mistake { line: reader.line, message })
     return client
   }
 
   var account_lines = Map<(Tin, Account), Int>()
   while reader.next() {
-    if reader.row.all(cell => cell.is_blank()) { continue }
-    row = parse_row(reader) catch mistake {
-      mistakes.push(mistake)
+    if is_blank(reader.row) { continue }
+    row = parse_row(names, reader.row) catch bad {
+      mistakes.push(Mistake { line: reader.line, message: bad.message })
       continue
     }
 
     year = client.year else row.year
-    first_line =
-      account_lines.get_or_insert((row.identity.payer, row.identity.account), reader.line)
+    account = (row.identity.payer, row.identity.account)
+    first_line = account_lines.get(account)
     if row.year != year {
       message = "this row is for {row.year}, but the first is for {year}"
       mistakes.push(Mistake { line: reader.line, message })
-    } else if first_line != reader.line {
-      message = "this payer's account {row.identity.account} is also on line {first_line}"
+    } else if first_line is some(line) {
+      message = "this payer's account {row.identity.account} is also on line {line}"
       mistakes.push(Mistake { line: reader.line, message })
     } else {
       client.year = year
       client.wanted[row.identity] = row.figures
     }
+
+    _ = account_lines.get_or_insert(account, reader.line)
   }
 
   client
 }
 
-fn parse_row(reader: csv.Reader) -> Row {
-  year = read_year(reader)
-  identity = Identity {
-    payer: read_tin(reader, "payer_tin"),
-    account: Account.of(cells.agency_spelling(cell_in(reader, "account")))
-      else fail bad_text(reader, "account", records.account_width),
-    tin: read_tin(reader, "payee_tin"),
-    name: Name.of(cells.agency_spelling(cell_in(reader, "payee_name")))
-      else fail bad_text(reader, "payee_name", records.name_width),
+fn column_names(header: [Text]) -> List<Text> {
+  header.map(name => name.trim().lower_ascii().replace(" ", "_"))
+}
+
+fn header_mistake(names: [Text]) -> Text? {
+  missing = columns.filter(column => not names.has(column))
+  if not missing.is_empty() { return "the header lacks {missing.join(", ")}" }
+  if columns.any(column => names.count(name => name == column) > 1) {
+    return "{csv.ErrorKind.duplicate_column.message()}"
   }
 
-  paid = read_cents(reader, "paid")
-  withheld = if cell_in(reader, "withheld").is_blank() { 0 } else { read_cents(reader, "withheld") }
+  none
+}
+
+fn is_blank(row: [Text]) -> Bool { row.all(cell => cell.is_blank()) }
+
+fn parse_row(names: [Text], row: [Text]) -> Row {
+  if row.size != names.size {
+    fail BadRow { message: "{csv.ErrorKind.wrong_cell_count.message()}" }
+  }
+
+  year = read_year(cell_in(names, row, "year"))
+  identity = Identity {
+    payer: read_tin(cell_in(names, row, "payer_tin")),
+    account: read_account(cell_in(names, row, "account")),
+    tin: read_tin(cell_in(names, row, "payee_tin")),
+    name: read_name(cell_in(names, row, "payee_name")),
+  }
+
+  paid = read_cents(cell_in(names, row, "paid"))
+  withheld_cell = cell_in(names, row, "withheld")
+  withheld = if withheld_cell.text.is_blank() { 0 } else { read_cents(withheld_cell) }
   Row { year, identity, figures: Figures { paid, withheld } }
 }
 
-fn read_year(reader: csv.Reader) -> Year {
-  if cell_in(reader, "year").trim().to_int() is some(number) and Year.of(number) is some(year) {
-    return year
-  }
-
-  fail bad_cell(reader, "year", "four digits")
+fn cell_in(names: [Text], row: [Text], column: Str) -> Cell {
+  at = names.find_where(name => name == column) else panic("the header has every column")
+  Cell { column, text: row[at] }
 }
 
-fn read_tin(reader: csv.Reader, column: Str) -> Tin {
-  cells.tin(cell_in(reader, column)) else fail bad_cell(reader, column, "nine digits")
+fn read_year(cell: Cell) -> Year {
+  cells.year(cell.text) else fail bad_cell(cell, "four digits")
 }
 
-fn read_cents(reader: csv.Reader, column: Str) -> Cents {
-  cells.cents(cell_in(reader, column))
-    else fail bad_cell(reader, column, "dollars and whole cents, from 0 to 9,999,999,999.99")
+fn read_tin(cell: Cell) -> Tin { cells.tin(cell.text) else fail bad_cell(cell, "nine digits") }
+
+fn read_account(cell: Cell) -> Account {
+  cells.account(cell.text) else fail bad_text(cell, records.account_width)
 }
 
-fn cell_in(reader: csv.Reader, column: Str) -> Str {
-  reader.get(column) else panic("the header has every column")
+fn read_name(cell: Cell) -> Name {
+  cells.name(cell.text) else fail bad_text(cell, records.name_width)
 }
 
-fn bad_text(reader: csv.Reader, column: Str, width: Int) -> Mistake {
-  bad_cell(reader, column, "1 to {width} Latin letters, digits or punctuation marks")
+fn read_cents(cell: Cell) -> Cents {
+  cells.cents(cell.text)
+    else fail bad_cell(cell, "dollars and whole cents, from 0 to 9,999,999,999.99")
 }
 
-fn bad_cell(reader: csv.Reader, column: Str, expected: Str) -> Mistake {
-  message = "{column} should be {expected}, not \"{cell_in(reader, column)}\""
-  Mistake { line: reader.line, message }
+fn bad_text(cell: Cell, width: Int) -> BadRow {
+  bad_cell(cell, "1 to {width} Latin letters, digits or punctuation marks")
+}
+
+fn bad_cell(cell: Cell, expected: Str) -> BadRow {
+  BadRow { message: "{cell.column} should be {expected}, not \"{cell.text}\"" }
 }

@@ -66,3 +66,36 @@ test "a name that's too long for its columns is refused, and not cut short" {
   expect mistakes_in(table_of(["2026,110000001,A1,200000001,{"x".repeat(80)},1,0"])).is_empty()
   expect mistakes_in(table_of(["2026,110000001,A1,200000001,{"x".repeat(81)},1,0"])).size == 1
 }
+
+test "a blank row is skipped, however many cells it has" {
+  rows = table_of([each(" ", ",,", ",,,,,,,,,,"), "2026,110000001,A1,200000001,Ann Lee,1,0"])
+  expect parse(rows).wanted == Map.of_pairs([(ann(), figures(100))])
+}
+
+test "the rows after one with too few or too many cells are still checked" {
+  rows = table_of([
+    "2026,110000001,A1,200000001,Ann Lee,1",
+    "2026,110000001,B2,200000002,Bob Ray,1,200.50,0",
+    "2026,110000001,C3,20000003,Cy Orr,1,0",
+  ])
+  expect mistakes_in(rows) == [
+    "2: {csv.ErrorKind.wrong_cell_count.message()}",
+    "3: {csv.ErrorKind.wrong_cell_count.message()}",
+    `4: payee_tin should be nine digits, not "20000003"`,
+  ]
+}
+
+test "a quote that isn't closed is refused, and doesn't swallow the rows after it" {
+  rows = table_of([
+    "2026,110000001,A1,200000001,Ann Lee,1,0",
+    `2026,110000001,B2,200000002,Bob Ray,1,"0`,
+    "2026,110000001,C3,200000003,Cy Orr,1,0",
+  ])
+  expect mistakes_in(rows) == ["3: {csv.ErrorKind.unclosed_quote.message()}"]
+}
+
+test "a column that's read can't appear twice, but one that's ignored can" {
+  header = table_of([]).trim_end()
+  expect mistakes_in("{header}, Paid") == ["1: {csv.ErrorKind.duplicate_column.message()}"]
+  expect mistakes_in("{header},note,note").is_empty()
+}
