@@ -4,6 +4,13 @@ import unicode
 import ./records { Account, Cents, Name, Tin }
 import ./submission { Year }
 
+pub type Column = year | payer_tin | account | payee_tin | payee_name | paid | withheld
+
+// Reads a cell of the header, such as "Payee Name".
+pub fn column(cell: Str) -> Column? {
+  Column.from_name(cell.trim().lower_ascii().replace(" ", "_"))
+}
+
 pub fn year(cell: Str) -> Year? { Year.of(try cell.trim().to_int()) }
 pub fn account(cell: Str) -> Account? { Account.of(agency_spelling(cell)) }
 pub fn name(cell: Str) -> Name? { Name.of(agency_spelling(cell)) }

@@ -1,6 +1,6 @@
 // The client's current figures, as a CSV file with a row for each payee.
 import csv
-import ./cells
+import ./cells { Column }
 import ./records { Account, Cents, Figures, Identity, Mistake, Name, Returns, Tin }
 import ./submission { Year }
 
@@ -10,15 +10,21 @@ pub data ClientTable { year: Year?, wanted: Returns }
 // Every mistake is reported at once, so that the client only has to be asked once.
 pub data BadTable { mistakes: List<Mistake> }
 
-const columns: List<Text> = [
-  "year", "payer_tin", "account", "payee_tin", "payee_name", "paid", "withheld",
-]
-
 data Row { year: Year, identity: Identity, figures: Figures }
-data Cell { column: Str, text: Str }
+data Cell { column: Column, text: Str }
 data BadRow { message: Text }
 
 pub fn parse(text: Str) -> ClientTable {
+  // A table is only accepted if each row that isn't blank became one return, and nothing else did.
+  claim if succeeds {
+    has_each_column_once(header_of(text))
+      and is_read_from(result, header_of(text), rows_of(text), 0)
+      and has_every_row(result, header_of(text), rows_of(text))
+  }
+
+  claim if succeeds { has_distinct_accounts(result.wanted) }
+  claim if fails BadTable(bad) { not bad.mistakes.is_empty() }
+
   var mistakes = List<Mistake>()
   client = parse_rows(text, edit mistakes) catch e {
     mistakes.push(Mistake { line: e.line, message: "{e.kind.message()}" })
@@ -31,24 +37,52 @@ pub fn parse(text: Str) -> ClientTable {
 
 // Returns the good rows, and adds a mistake for each of the others.
 fn parse_rows(text: Str, edit mistakes: List<Mistake>) -> ClientTable {
+  proved require mistakes.is_empty()
+  claim if succeeds { has_distinct_accounts(result.wanted) }
+  claim if succeeds and has_each_column_once(header_of(text)) {
+    is_read_from(result, header_of(text), rows_of(text), mistakes.size)
+  }
+
+  claim if succeeds and mistakes.is_empty() {
+    has_each_column_once(header_of(text)) and has_every_row(result, header_of(text), rows_of(text))
+  }
+
   var client = ClientTable { year: none, wanted: Map() }
 
   // A `named_reader` would stop at the first row of another length, even a blank one.
   var reader = csv.reader(text, ',')
-  names = if reader.next() { column_names(reader.row) } else { [] }
-  if header_mistake(names) is some(message) {
+  header = if reader.next() { reader.row.map(cell => cells.column(cell)) } else { [] }
+  if header_mistake(header) is some(message) {
     mistakes.push(Mistake { line: reader.line, message })
     return client
   }
 
   var account_lines = Map<(Tin, Account), Int>()
+  prove header == header_of(text)
+  spec rows = rows_of(text)
+  spec var done = 0
   while reader.next() {
+    invariant reader.separator_byte() == ',' and not reader.is_exact()
+    invariant 0 <= done <= rows.size and csv.table_of(reader.remaining(), ',') == rows[done..]
+    invariant every identity, _ in client.wanted {
+      account_lines.has((identity.payer, identity.account))
+    }
+
+    invariant client.year is not none or client.wanted.is_empty()
+    invariant has_distinct_accounts(client.wanted)
+    invariant is_read_from(client, header, rows[..done], mistakes.size)
+    invariant if mistakes.is_empty() { has_every_row(client, header, rows[..done]) }
+
+    prove reader.row.map(cell => cell.bytes) == rows[done]
+    prove rows[..done + 1] == rows[..done] + [rows[done]]
+    spec done += 1
     if is_blank(reader.row) { continue }
-    row = parse_row(names, reader.row) catch bad {
+    row = parse_row(header, reader.row) catch bad {
       mistakes.push(Mistake { line: reader.line, message: bad.message })
       continue
     }
 
+    prove says(header, rows[done - 1], row.year, row.identity, row.figures)
     year = client.year else row.year
     account = (row.identity.payer, row.identity.account)
     first_line = account_lines.get(account)
@@ -69,14 +103,12 @@ fn parse_rows(text: Str, edit mistakes: List<Mistake>) -> ClientTable {
   client
 }
 
-fn column_names(header: [Text]) -> List<Text> {
-  header.map(name => name.trim().lower_ascii().replace(" ", "_"))
-}
+fn header_mistake(header: [Column?]) -> Text? {
+  claim (result is none) == has_each_column_once(header)
 
-fn header_mistake(names: [Text]) -> Text? {
-  missing = columns.filter(column => not names.has(column))
+  missing = Column.all.filter(column => not header.has(column)).map(column => column.name)
   if not missing.is_empty() { return "the header lacks {missing.join(", ")}" }
-  if columns.any(column => names.count(name => name == column) > 1) {
+  if Column.all.any(column => header.count(found => found == column) > 1) {
     return "{csv.ErrorKind.duplicate_column.message()}"
   }
 
@@ -85,27 +117,31 @@ fn header_mistake(names: [Text]) -> Text? {
 
 fn is_blank(row: [Text]) -> Bool { row.all(cell => cell.is_blank()) }
 
-fn parse_row(names: [Text], row: [Text]) -> Row {
-  if row.size != names.size {
+fn parse_row(header: [Column?], row: [Text]) -> Row {
+  claim if succeeds {
+    says(header, row.map(cell => cell.bytes), result.year, result.identity, result.figures)
+  }
+
+  if row.size != header.size {
     fail BadRow { message: "{csv.ErrorKind.wrong_cell_count.message()}" }
   }
 
-  year = read_year(cell_in(names, row, "year"))
+  year = read_year(cell_in(header, row, :year))
   identity = Identity {
-    payer: read_tin(cell_in(names, row, "payer_tin")),
-    account: read_account(cell_in(names, row, "account")),
-    tin: read_tin(cell_in(names, row, "payee_tin")),
-    name: read_name(cell_in(names, row, "payee_name")),
+    payer: read_tin(cell_in(header, row, :payer_tin)),
+    account: read_account(cell_in(header, row, :account)),
+    tin: read_tin(cell_in(header, row, :payee_tin)),
+    name: read_name(cell_in(header, row, :payee_name)),
   }
 
-  paid = read_cents(cell_in(names, row, "paid"))
-  withheld_cell = cell_in(names, row, "withheld")
+  paid = read_cents(cell_in(header, row, :paid))
+  withheld_cell = cell_in(header, row, :withheld)
   withheld = if withheld_cell.text.is_blank() { 0 } else { read_cents(withheld_cell) }
   Row { year, identity, figures: Figures { paid, withheld } }
 }
 
-fn cell_in(names: [Text], row: [Text], column: Str) -> Cell {
-  at = names.find_where(name => name == column) else panic("the header has every column")
+fn cell_in(header: [Column?], row: [Text], column: Column) -> Cell {
+  at = header.find(column) else panic("the header has every column")
   Cell { column, text: row[at] }
 }
 
@@ -133,5 +169,90 @@ fn bad_text(cell: Cell, width: Int) -> BadRow {
 }
 
 fn bad_cell(cell: Cell, expected: Str) -> BadRow {
-  BadRow { message: "{cell.column} should be {expected}, not \"{cell.text}\"" }
+  BadRow { message: "{cell.column.name} should be {expected}, not \"{cell.text}\"" }
+}
+
+// The rest is for claims. It says what a table means, in terms of the csv package's own definition
+// of its rows.
+type RawRow = List<List<u8>>
+
+spec fn all_rows(text: Str) -> List<RawRow> { csv.table_of(csv.without_bom(text, true), ',') }
+
+spec fn header_of(text: Str) -> List<Column?> {
+  (all_rows(text).first() else []).map(cell => cells.column(as_text(cell)))
+}
+
+spec fn rows_of(text: Str) -> List<RawRow> { all_rows(text)[min(1, all_rows(text).size)..] }
+
+spec fn is_blank_row(row: RawRow) -> Bool {
+  every cell in row { as_text(cell).is_blank() }
+}
+
+// Every cell of a real table meets this condition.
+spec fn as_text(cell: [u8]) -> Str {
+  if cell.size <= 1 << 48 and is_utf8(cell) { cell } else { "" }
+}
+
+spec fn has_each_column_once(header: [Column?]) -> Bool {
+  every column in Column.all { header.count(found => found == column) == 1 }
+}
+
+spec fn cell_under(header: [Column?], row: RawRow, column: Column) -> Str {
+  at = header.find(column) else return ""
+  as_text(row.get(at) else [])
+}
+
+spec fn says(
+  header: [Column?],
+  row: RawRow,
+  year: Year?,
+  identity: Identity,
+  figures: Figures,
+) -> Bool {
+  opaque
+
+  withheld = cell_under(header, row, :withheld)
+  row.size == header.size
+    and year is not none
+    and cells.year(cell_under(header, row, :year)) == year
+    and cells.tin(cell_under(header, row, :payer_tin)) == identity.payer
+    and cells.account(cell_under(header, row, :account)) == identity.account
+    and cells.tin(cell_under(header, row, :payee_tin)) == identity.tin
+    and cells.name(cell_under(header, row, :payee_name)) == identity.name
+    and cells.cents(cell_under(header, row, :paid)) == figures.paid
+    and if withheld.is_blank() {
+      figures.withheld == 0
+    } else {
+      cells.cents(withheld) == figures.withheld
+    }
+}
+
+// Each return is what some row says, and each row that isn't blank counts once: as a return, or as
+// one of the `reported` mistakes.
+spec fn is_read_from(
+  client: ClientTable,
+  header: [Column?],
+  rows: [RawRow],
+  reported: Int,
+) -> Bool {
+  client.wanted.size + reported == rows.count(row => not is_blank_row(row))
+    and every identity, figures in client.wanted {
+      any row in rows { says(header, row, client.year, identity, figures) }
+    }
+}
+
+spec fn has_every_row(client: ClientTable, header: [Column?], rows: [RawRow]) -> Bool {
+  every row in rows {
+    is_blank_row(row) or any identity, figures in client.wanted {
+      says(header, row, client.year, identity, figures)
+    }
+  }
+}
+
+spec fn has_distinct_accounts(wanted: Returns) -> Bool {
+  every one, _ in wanted {
+    every other, _ in wanted {
+      one == other or one.payer != other.payer or one.account != other.account
+    }
+  }
 }
