@@ -24,6 +24,52 @@ test "an amount that would need rounding or guessing is refused" {
   expect cents(each("10000000000.00", "99999999999999999999999")) is none
 }
 
+// A plain model of an amount. It takes commas only where it would have put them itself.
+fn model_cents(cell: Str) -> Int? {
+  var dollars = 0, at = 0
+  while at < cell.size and cell[at] != '.' {
+    if cell[at] != ',' { dollars = dollars * 10 + Int(cell[at] - '0') }
+    at += 1
+  }
+
+  if cell[..at].has(',') and cell[..at] != dollars.with_commas() { return none }
+  if cell.is_empty() or at == cell.size - 1 { return none }
+  var worth = 100, total = dollars * 100
+  for byte in cell.bytes[min(at + 1, cell.size)..] {
+    worth /= 10
+    if not byte.is_digit() or (worth == 0 and byte != '0') { return none }
+    total += worth * Int(byte - '0')
+  }
+
+  total
+}
+
+test "every short mix of digits, points and commas is read as a model reads it" {
+  size = each(0..=7)
+  for code in 0..4.pow(size) {
+    var cell = ""
+    for place in 0..size { cell.add(["0", "7", ".", ","][code / 4.pow(place) % 4]) }
+    expect (cell, cents(cell).map(found => Int(found))) == (cell, model_cents(cell))
+  }
+}
+
+test "a TIN keeps its digits, in order" (number: u32) {
+  digits = (Int(number) % 1_000_000_000).zero_pad(9)
+  expect tin("{digits[..3]}-{digits[3..5]}-{digits[5..]}") == digits
+  expect tin("{digits[..2]}-{digits[2..]}") == digits
+}
+
+test "a letter with no accent to drop is spelled out" {
+  expect agency_spelling("æ œ ø ł đ ð ħ þ ß ẞ “x” ‐–—") == `AE OE O L D D H TH SS SS "X" ---`
+}
+
+test "a name that's spelled as the agency does is left alone" (codes: List<u8>) {
+  var text = "X"
+  for code in codes.first_items(78) { text.push_char(Char(32 + code % 95)) }
+  spelled = text.upper_ascii().words().list().join(" ")
+  expect name(text) == spelled and name(spelled) == spelled
+}
+
 test "capitals, spaces and accents don't change a name" {
   retyped =
     each("José O’Neil", " jose\t o'neil\n", "JOSE\u{301}\u{a0}O´NEIL", "Jo\u{200b}se O'Neil")

@@ -99,3 +99,45 @@ test "a column that's read can't appear twice, but one that's ignored can" {
   expect mistakes_in("{header}, Paid") == ["1: {csv.ErrorKind.duplicate_column.message()}"]
   expect mistakes_in("{header},note,note").is_empty()
 }
+
+// The claims would let `parse` refuse a good table, and don't say which lines it reports.
+type Pick = Int where 0 <= it <= 2
+type Flaw = other_year | no_amount | short
+
+type Typed = blank(Pick) | good(account: Pick, paid: Cents, withheld: Cents) | flawed(Flaw)
+
+test "a table is accepted, or its bad lines are reported, as a model says" (typed: List<Typed>) {
+  var rows: List<Text> = ["2026,110000001,A1,200000001,Ann Lee,1,0"]
+  var wanted: Returns = Map.of_pairs([(ann(), figures(100))])
+  var bad_lines = List<Int>()
+  for index, row in typed {
+    match row {
+      :blank(kind) => rows.push(["", " ,", ",,,,,,"][kind])
+      :good(account, paid, withheld) => {
+        rows.push(
+          "2026,110000001,{account},200000002,Bob Ray,{in_dollars(paid)},{in_dollars(withheld)}"
+        )
+        identity = samples.payee("{account}", "200000002", "BOB RAY")
+        if wanted.put(identity, figures(paid, withheld)) is not none { bad_lines.push(index + 3) }
+      }
+      :flawed(flaw) => {
+        rows.push(match flaw {
+          :other_year => "2025,110000001,X{index},200000003,Cy Orr,1,0"
+          :no_amount => "2026,110000001,X{index},200000003,Cy Orr,,0"
+          :short => "2026,110000001,X{index},200000003,Cy Orr,1"
+        })
+
+        bad_lines.push(index + 3)
+      }
+    }
+  }
+
+  if bad_lines.is_empty() {
+    expect parse(table_of(rows)) == ClientTable { year: 2026, wanted }
+  } else {
+    expect mistakes_in(table_of(rows)).map(mistake => mistake.cut(':').0.to_int())
+      == bad_lines.map(line => some(line))
+  }
+}
+
+fn in_dollars(cents: Cents) -> Text { "{cents / 100}.{(cents % 100).zero_pad(2)}" }
