@@ -2,6 +2,7 @@
 import server/scenarios { CommandResult, check_all_or_nothing, check_concurrent, run_command }
 import server/scenarios { read_file, write_file }
 import ./samples { notice_for, table_of }
+import ./sheet_model { Facts }
 
 const ann_row = "2026,110000001,A1,200000001,Ann Lee,1000.00,0"
 const bob_row = "2026,110000001,B2,200000002,Bob Ray,2500.00,100.00"
@@ -240,37 +241,74 @@ fn expect_totals(sent: Str) {
   }
 }
 
+fn play(season: [Round]) {
+  var rows = Map<Slot, Row>(), held = Map<Text, Text>(), filed = 0
+  var rejected = List<(Text, Text)>(), saved = Map<Text, Text>()
+  for round in season {
+    for (slot, edited) in round.edits {
+      if edited is some(row) { rows[slot] = row } else { _ = rows.swap_remove(slot) }
+    }
+
+    wanted = model_returns(rows)
+    write_file("table.csv", model_table(rows))
+    outcome = if filed == 0 { file_first() } else { refile() }
+    expect outcome.exit_code == 0
+    place = "acme/{(filed + 1).zero_pad(4)}"
+    expect (read_file("{place}/submission.txt") is none) == (held == wanted)
+    if held == wanted { continue }
+    filed += 1
+
+    sent = contents("{place}/submission.txt")
+    expect_totals(sent)
+    sent_records = sent.lines().filter(is_record).map(record => copy record)
+    facts = Facts { number: filed, held, wanted, sent: sent_records, rejected }
+    facts.expect_sheet(contents("{place}/explanation.txt"))
+    expect outcome.stdout == "Wrote {place}: {facts.summary()}\n"
+
+    var all_accepted = copy held, notice = "N{sent[1..9]}\n"
+    rejected.clear()
+    for at, record in sent_records {
+      identity = record[1..119]
+      expect held.get(identity) != wanted.get(identity)
+      model_accept(edit all_accepted, record)
+      if ((round.rejected >> (at % 8)) & 1) == 1 {
+        reason = if at % 3 == 2 { "" } else { "REASON {filed}-{at}" }
+        rejected.push((record, reason))
+        notice.add("R{record}{reason}\n")
+      } else {
+        model_accept(edit held, record)
+        notice.add("A{record}\n")
+      }
+    }
+
+    expect all_accepted == wanted
+    write_file("{place}/notice.txt", notice)
+    for name in ["submission.txt", "explanation.txt", "notice.txt"] {
+      saved["{place}/{name}"] = contents("{place}/{name}")
+    }
+  }
+
+  for path, text in saved { expect contents(path) == text }
+}
+
 test "every submission of a season agrees with a model of the agency" (season: Season)
     with scenarios {
-  with_tool(() => {
-    var rows = Map<Slot, Row>(), held = Map<Text, Text>(), filed = 0
-    for round in season {
-      for (slot, edited) in round.edits {
-        if edited is some(row) { rows[slot] = row } else { _ = rows.swap_remove(slot) }
-      }
+  with_tool(() => play(season))
+}
 
-      wanted = model_returns(rows)
-      write_file("table.csv", model_table(rows))
-      expect (if filed == 0 { file_first() } else { refile() }).exit_code == 0
-      place = "acme/{(filed + 1).zero_pad(4)}"
-      expect (read_file("{place}/submission.txt") is none) == (held == wanted)
-      if held == wanted { continue }
-      filed += 1
+// Generated seasons seldom take one account through all of these.
+test "a season with every kind of reason agrees with the model" with scenarios {
+  with_tool(() => play([
+    one_edit(Row { tin: 0, name: 0, paid: 1, withheld: 1 }, rejected: 1),
+    one_edit(Row { tin: 0, name: 0, paid: 2, withheld: 1 }, rejected: 1),  // sent again
+    one_edit(Row { tin: 1, name: 0, paid: 2, withheld: 1 }, rejected: 0),  // sent in its place
+    one_edit(Row { tin: 1, name: 0, paid: 1, withheld: 2 }, rejected: 1),  // amended
+    one_edit(Row { tin: 1, name: 1, paid: 1, withheld: 2 }, rejected: 1),  // both are now held
+    one_edit(Row { tin: 0, name: 1, paid: 0, withheld: 0 }, rejected: 5),  // a third identity
+    one_edit(none, rejected: 0),
+  ]))
+}
 
-      sent = contents("{place}/submission.txt")
-      expect_totals(sent)
-      var all_accepted = copy held, notice = "N{sent[1..9]}\n"
-      for at, record in sent.lines().filter(is_record) {
-        identity = record[1..119]
-        expect held.get(identity) != wanted.get(identity)
-        model_accept(edit all_accepted, record)
-        is_rejected = ((round.rejected >> (at % 8)) & 1) == 1
-        notice.add(if is_rejected { "R{record}\n" } else { "A{record}\n" })
-        if not is_rejected { model_accept(edit held, record) }
-      }
-
-      expect all_accepted == wanted
-      write_file("{place}/notice.txt", notice)
-    }
-  })
+fn one_edit(row: Row?, rejected: u8) -> Round {
+  Round { edits: [(Slot { payer: 0, account: 0 }, row)], rejected }
 }

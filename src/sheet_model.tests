@@ -1,0 +1,170 @@
+// What an explanation sheet has to say, worked out from FORMAT.md's columns. It calls none of the
+// program's code.
+
+// `held` and `wanted` map a record's identity columns to its amount columns.
+pub data Facts {
+  number: Int,
+  held: Map<Text, Text>,
+  wanted: Map<Text, Text>,
+  sent: List<Text>,              // the submission's records
+  rejected: List<(Text, Text)>,  // the last notice's rejected records, and their reasons
+}
+
+fn payer_of(identity: Str) -> Str { identity[..9] }
+fn account_of(identity: Str) -> Str { identity[9..29].trim() }
+fn tin_of(identity: Str) -> Str { identity[29..38] }
+fn name_of(identity: Str) -> Str { identity[38..].trim() }
+fn who(identity: Str) -> Text { "{name_of(identity)}, TIN {tin_of(identity)}" }
+fn share_an_account(one: Str, other: Str) -> Bool { one[..29] == other[..29] }
+
+fn paid_in(amounts: Str) -> Int {
+  amounts[..12].to_int() else panic("{amounts} isn't a number")
+}
+
+fn withheld_in(amounts: Str) -> Int { paid_in(amounts[12..]) }
+
+fn money(cents: Int) -> Text {
+  if cents < 0 { return "-{money(-cents)}" }
+  "{(cents / 100).with_commas()}.{(cents % 100).zero_pad(2)}"
+}
+
+fn both(amounts: Str) -> Text {
+  "{money(paid_in(amounts))} paid and {money(withheld_in(amounts))} withheld"
+}
+
+fn kind_of(record: Str) -> Str {
+  match record[0] {
+    'O' => "Original"
+    'A' => "Amendment"
+    else => "Cancellation"
+  }
+}
+
+fn rejection_line(record: Str, reason: Str) -> Text {
+  why = if reason.is_empty() { "no reason given" } else { reason }
+  "The last notice rejected the {kind_of(record).lower_ascii()} ({why})."
+}
+
+// The lines of a sheet that haven't been checked yet, without blank ones or runs of spaces.
+type Unread { lines: Deque<Text> }
+
+fn Unread.next(edit self) -> Text { @lines.pop_front() else "(the end of the sheet)" }
+
+pub fn Facts.summary(self) -> Text {
+  kinds = @sent.map(record => record[0])
+  unchanged = @wanted.count((identity, amounts) => @held.get(identity) == amounts)
+  "{kinds.count(kind => kind == 'O')} original, {kinds.count(kind => kind == 'A')} amended, "
+    + "{kinds.count(kind => kind == 'C')} canceled; {unchanged} unchanged and left out"
+}
+
+// Checks every line of the sheet, in order.
+pub fn Facts.expect_sheet(self, sheet: Str) {
+  var unread = Unread { lines: Deque() }
+  for line in sheet.lines() {
+    if not line.is_blank() { unread.lines.push_back(line.words().list().join(" ")) }
+  }
+
+  expect unread.next() == "Explanation of submission {@number.zero_pad(4)} of tax year 2026"
+  expect unread.next() == @summary()
+
+  var payers = (@held.keys() + @wanted.keys()).map(identity => copy payer_of(identity)).sorted()
+  payers.dedup()
+  for payer in payers {
+    expect unread.next() == "Payer {payer}"
+    @expect_totals(payer, edit unread)
+    for record in @sent {
+      if payer_of(record[1..]) == payer { @expect_record(record, edit unread) }
+    }
+  }
+
+  @expect_dropped_rejections(edit unread)
+  expect unread.lines.is_empty()
+}
+
+fn totals_of(payer: Str, returns: Map<Text, Text>) -> (Int, Int, Int) {
+  own = returns.filter((identity, _) => payer_of(identity) == payer).values()
+  (own.size, own.sum(amounts => paid_in(amounts)), own.sum(amounts => withheld_in(amounts)))
+}
+
+fn columns(totals: (Int, Int, Int)) -> Text { "{totals.0} {money(totals.1)} {money(totals.2)}" }
+
+fn Facts.expect_totals(self, payer: Str, edit unread: Unread) {
+  before = totals_of(payer, @held)
+  after = totals_of(payer, @wanted)
+  net = (after.0 - before.0, after.1 - before.1, after.2 - before.2)
+  filed = totals_of(payer, Map.of(@sent, record => (copy record[1..119], copy record[119..])))
+  expect unread.next() == "Records Paid Withheld"
+  expect unread.next() == "The agency holds {columns(before)}"
+  expect unread.next() == "Net change {columns(net)}"
+  expect unread.next() == "The client's table {columns(after)}"
+  expect unread.next() == "Filed in this submission {columns(filed)}"
+}
+
+fn Facts.expect_record(self, record: Str, edit unread: Unread) {
+  identity = record[1..119]
+  amounts = record[119..]
+  expect unread.next() == "{kind_of(record)}: {who(identity)}, account {account_of(identity)}"
+  match record[0] {
+    'O' => {
+      @expect_why_original(identity, unread.next())
+      expect unread.next() == "Files {both(amounts)}."
+    }
+    'A' => {
+      expect_movement("Paid", paid_in(@held[identity]), paid_in(amounts), edit unread)
+      expect_movement("Withheld", withheld_in(@held[identity]), withheld_in(amounts), edit unread)
+    }
+    else => {
+      if @wanted.keys().first_where(other => share_an_account(identity, other)) is some(later) {
+        expect unread.next() == "The identity has changed to {who(later)}."
+      } else {
+        expect unread.next() == "This account is no longer in the table."
+      }
+
+      expect unread.next() == "Removes {both(@held[identity])}."
+    }
+  }
+
+  for (earlier, reason) in @rejected {
+    if earlier[1..119] == identity { expect unread.next() == rejection_line(earlier, reason) }
+  }
+}
+
+fn Facts.expect_why_original(self, identity: Str, line: Text) {
+  held = @held.keys().filter(other => share_an_account(identity, other))
+  rejected = @rejected.first_where(
+    ((record, _)) => record[0] == 'O' and share_an_account(identity, record[1..])
+  )
+
+  if not held.is_empty() {
+    // After a rejected cancellation the agency may hold several, and the sheet names one.
+    expect held.map(other => "Refiled with a changed identity. It was {who(other)}.").has(line)
+  } else if rejected is some((record, _)) {
+    if record[1..119] == identity {
+      expect line == "Sent again as an original."
+    } else {
+      expect line == "Sent in place of the rejected original for {who(record[1..119])}."
+    }
+  } else {
+    expect line == "The agency has no return for this account."
+  }
+}
+
+fn expect_movement(label: Str, from: Int, to: Int, edit unread: Unread) {
+  start = "{label} goes from {money(from)} to {money(to)}"
+  if from < to { expect unread.next() == "{start}, up {money(to - from)}." }
+  if from > to { expect unread.next() == "{start}, down {money(from - to)}." }
+}
+
+fn Facts.expect_dropped_rejections(self, edit unread: Unread) {
+  dropped =
+    @rejected.filter(((earlier, _)) => @sent.all(record => record[1..119] != earlier[1..119]))
+  if dropped.is_empty() { return }
+  expect unread.next() == "Rejected last time, and not sent again because the table has changed"
+  for (record, reason) in dropped {
+    identity = record[1..119]
+    expect unread.next()
+      == "{name_of(identity)} (TIN {tin_of(identity)}, account {account_of(identity)}, "
+        + "payer {payer_of(identity)})"
+    expect unread.next() == rejection_line(record, reason)
+  }
+}
