@@ -35,6 +35,12 @@ fn with_history(scene: fn()) {
   })
 }
 
+fn every_file() -> Map<Text, List<u8>> {
+  var files = Map<Text, List<u8>>()
+  scenarios.main_host().edit_disk(disk => files = copy disk.files)
+  files
+}
+
 fn refusal(message: Str) -> CommandResult {
   CommandResult { exit_code: 1, stderr: "refile: {message}\n" }
 }
@@ -78,6 +84,8 @@ test "a dry run prints the sheet that a real run then saves" with scenarios {
     expect refile().exit_code == 0
     expect preview == CommandResult { stdout: contents("acme/0002/explanation.txt") }
 
+    answer("0002")
+    expect run_command("-n acme table.csv").stdout.starts_with("Nothing to file")
     expect run_command("-n --first new table.csv").stdout.contains("2 original")
     expect run_command("new table.csv").stderr.contains("no such file or folder")
   })
@@ -150,7 +158,11 @@ test "a history that doesn't hold together is refused" with scenarios {
       }
     }
 
+    before = every_file()
+    expect before.has("acme/0001/notice.txt")
+    expect run_command("--dry-run acme table.csv") == refusal(message)
     expect refile() == refusal(message)
+    expect every_file() == before
   })
 }
 
@@ -185,6 +197,17 @@ test "two runs at once act as if one ran after the other" with scenarios {
   with_history(() => {
     write_file("other.csv", table_of([ann_row]))
     check_concurrent("acme table.csv", "acme other.csv")
+  })
+}
+
+test "whatever fails, a new folder's first submission appears whole or not at all" with scenarios {
+  with_tool(() => check_all_or_nothing("--first clients/new table.csv"))
+}
+
+test "two runs that both start a folder don't both file" with scenarios {
+  with_tool(() => {
+    write_file("other.csv", table_of([ann_row]))
+    check_concurrent("--first new table.csv", "--first new other.csv")
   })
 }
 
