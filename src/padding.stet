@@ -10,7 +10,6 @@ pub fn digits(number: i128, width: Size) -> Text {
   claim every byte in result.bytes { '0' <= byte <= '9' }
 
   proof zeros_add_nothing(width - decimal(number).size, decimal(number))
-  proof decimal_back(number)
   proof decimal_fits(number, width)
   proof ascii_has_a_char_per_byte(decimal(number))
   number.text().pad_start(width, '0')
@@ -39,14 +38,8 @@ pub fn add_line(edit text: Text, line: Str) {
   claim text.ends_with("\n")
     and text.bytes.line_list() == (old text).bytes.line_list() + [line.bytes]
 
-  proof one_more_line(text, line)
   text.add(line)
   text.push('\n')
-}
-
-proof fn one_more_line(text: [u8], line: [u8]) {
-  require layout.is_full_line(line), text.size == 0 or text[text.size - 1] == '\n'
-  claim (text + line + ['\n']).line_list() == text.line_list() + [line]
 }
 
 proof fn ascii_has_a_char_per_byte(text: [u8]) {
