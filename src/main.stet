@@ -121,6 +121,7 @@ fn main() -> u8 {
     run never called and last cli.read<Options> returned given and identical(given, options)
   }
 
+  claim run called or cli.read<Options> failed _
   claim if run called { (result == 0) == (run returned _) }
 
   options = cli.read<Options>("refile") catch e { return cli.report(e) }
