@@ -35,23 +35,66 @@ The second submission cancels and refiles Ann, whose name changed, amends Bob's 
 Dee again as an original. The other two payees are left out.
 
 ## How far to trust it
-**Proved,** for the records and figures as they were read from the files:
+### Proved
+The proofs are about runs that finish. Those about a file's text read it by FORMAT.md's columns,
+which src/layout.stet gives apart from the code.
+
+**The table.**
+- If it's accepted, each row that isn't blank became exactly one return, with the values of that
+  row's cells. There are no other returns, and no two have one payer and account.
+- If its header and the CSV itself are sound, the returns and the mistakes that are found add up to
+  the number of those rows. A table with any mistake is refused.
+- What a single cell means, such as that `$1,200.50` is 120050 cents or that `Payee Name` names a
+  column, is only tested.
+
+**What the agency holds.**
+- Every numbered folder is replayed once, in order from 0001, starting from an agency that holds
+  nothing. Each submission is answered by the notice beside it, and if one can't be replayed,
+  nothing is filed. Spelling those files' paths, and noticing a renamed folder, are only tested.
+- A submission is read as just the records that its text has.
+- A record counts as accepted only if its notice says `A` for that very record, figures and all, and
+  no line says `R` for it. It counts as rejected only if the notice says `R`.
+- An accepted record takes effect, and a rejected one has none.
+
+**The corrections.**
 - Applying the planned records to what the agency holds gives exactly the table's figures.
 - A payee that the agency already has right gets no record. If all are right, no submission is made.
-- An accepted record takes effect, and a rejected one has none. Whichever records are rejected, the
-  agency can accept the rest, and the next plan for the same table is exactly the rejected ones.
+- Whichever records are rejected, the agency can accept the rest, and the next plan for the same
+  table is exactly the rejected ones.
 - A rejected original is planned again as an original, with its latest figures. A rejected amendment
   or cancellation isn't turned into an original; [NOTES.md](NOTES.md) says why.
-- The function that adds up each payer's records gives their exact count and sums.
-- A submission is only saved once the table and the history have been read without a complaint, and
-  never in a dry run.
 
-**Checked on every run:** before it's saved, a submission's text is read back, and has to give the
-planned records, with totals that match them.
+**The new submission.**
+- Its text has each planned record once, and no others. Each payer with a record has a totals line,
+  and every totals line has the true count and sums. Every line is 143 printable columns.
+- It has the next number, and the year of the table and of the latest submission. Once the table
+  and the history have been read, it's only refused for another year, or after submission 9999.
 
-**Only tested:** reading the table, the submissions and the notices; replaying them in order; the
-columns of the format; the explanation sheet; and that a submission is saved whole or not at all,
-leaving earlier ones alone, despite a crash, a power cut or a second run. Generated seasons of edits
-and rejections are compared with a separate model of the agency.
+**The command.**
+- What's saved was prepared from the table and the folder that were named. It's saved once, under
+  its number in that folder, with the sheet that was made for it, and never in a dry run.
+- Apart from `--help` and a dry run, it only exits with 0 if it saved a submission, or if the agency
+  already agrees with the table.
+- The only call that writes files makes a new folder, and is told to sync it and to replace nothing.
+  That it puts each text in the right file is only tested.
 
-A million payees took about 9 seconds and 1.1 GB of memory.
+### Checked on every run
+Before it's saved, a submission's text is read back, and has to give the planned header and records.
+That also checks the order of its lines, and that it has one header, one totals line for each payer
+and an end line. The run stops if it doesn't.
+
+### Only tested
+- That good tables, submissions and notices are accepted, as the proofs would let a reader refuse
+  them. Also that an earlier submission is refused if it's cut short, doesn't add up or is for
+  another year, and which lines the messages name.
+- Reading amounts, TINs and names, and reporting a table's bad rows, against plain models.
+- The explanation sheet. The functions that add up its totals are proved, but not what it prints.
+  Generated seasons of edits and rejections compare each submission, and every line of each sheet,
+  with a separate model of the agency.
+- That a submission is saved whole or not at all, leaving earlier ones alone, despite a crash, a
+  power cut, a failing disk or a second run.
+
+Nothing can show that a table is complete, or that the folder of the latest submission that was sent
+hasn't been deleted.
+
+A million payees took about 8 seconds and 1.2 GB of memory.
