@@ -34,6 +34,13 @@ test "a submission isn't overlooked when a damaged disk can't look up its folder
   expect load("acme", is_first: false).held == paying_ann(1)
 }
 
+test "a renamed submission isn't overlooked on a damaged disk either" {
+  file_amounts(2)
+  io.rename("acme/0002", "acme/0002 sent")
+  Fs.list_with_stat.answer_next(:ok([]))
+  expect load("acme", is_first: false) fails BadHistory { .. }
+}
+
 test "a submission never replaces the one that has its number" {
   file_amounts(1)
   sent = io.read_text("acme/0001/submission.txt")

@@ -166,6 +166,43 @@ test "a history that doesn't hold together is refused" with scenarios {
   })
 }
 
+fn out_of_place(place: Str, folder: Str) -> CommandResult {
+  refusal(
+    "{place}/submission.txt is out of place: its folder was moved, renamed or copied, "
+      + "or {folder} is the wrong folder"
+  )
+}
+
+// Moves a submission's files to another folder, and removes the one that they were in.
+fn move_submission(from: Str, to: Str) {
+  scenarios.main_host().edit_disk(disk => {
+    for name in ["submission.txt", "explanation.txt", "notice.txt"] {
+      disk.files["{to}/{name}"] = disk.files.swap_remove("{from}/{name}") else panic("no {name}")
+    }
+
+    _ = disk.folders.swap_remove(from)
+  })
+}
+
+test "a submission that was moved into another folder isn't filed again" with scenarios {
+  place = each("acme/sent/0002", "acme/0001/0002")
+  with_history(() => {
+    expect refile().exit_code == 0
+    answer("0002")
+    move_submission("acme/0002", place)
+    expect refile() == out_of_place(place, "acme")
+  })
+}
+
+test "--first doesn't start again in a submission's own folder, or above a client's"
+    with scenarios {
+  folder = each("acme/0001", ".")
+  with_history(() => {
+    place = if folder == "." { "./acme/0001" } else { folder }
+    expect run_command("--first {folder} table.csv") == out_of_place(place, folder)
+  })
+}
+
 test "a bad table is refused, and nothing is written" with scenarios {
   with_history(() => {
     write_file("table.csv", table_of([ann_row, ann_row, bob_row.replace("200000002", "2\u{1b}")]))
