@@ -49,3 +49,35 @@ test "a submission never replaces the one that has its number" {
   expect io.read_text("acme/0001/explanation.txt") == "sheet"
   expect io.list_names("acme") == ["0001"]
 }
+
+// A file that someone has left anywhere in the folder, some levels down or at its top.
+table Subfolder | spelling: Str {
+  first         | "0001"
+  second        | "0002"
+  renamed       | "0002 sent"
+  archive       | "archive"
+  hidden        | ".trash"
+}
+
+type Subfolders = List<Subfolder> where it.size <= 4
+data Extra { below: Subfolders, is_submission: Bool }
+type Extras = List<Extra> where it.size <= 4
+
+test "a history is only accepted if every submission in sight was replayed" (extras: Extras) {
+  file_amounts(2)
+  var is_any_left_out = false
+  for extra in extras {
+    names = extra.below.map(subfolder => copy subfolder.spelling)
+    path =
+      (["acme"] + names + [if extra.is_submission { "submission.txt" } else { "a.txt" }]).join("/")
+    if Fs.files.has(path) { continue }
+    Fs.files[path] = Fs.files["acme/0002/submission.txt"]
+    if extra.is_submission and not extra.below.has(:hidden) { is_any_left_out = true }
+  }
+
+  if is_any_left_out {
+    expect load("acme", is_first: false) fails BadHistory { .. }
+  } else {
+    expect load("acme", is_first: false).held == paying_ann(2)
+  }
+}

@@ -24,10 +24,10 @@ Options is cli.Cli {
 }
 
 // The program reads, locks and makes folders. Its only way to write a file is `add`, which makes a
-// new folder and never replaces one.
+// new folder and never replaces one. It never uses `io.list` or `io.walk`, which leave out a name
+// that a damaged disk can't look up.
 claim never uses files except [
   io.read_text,
-  io.list,
   io.list_names,
   io.exists,
   io.lock,
