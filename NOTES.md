@@ -32,7 +32,9 @@
 - Rows whose cells are all blank are skipped. Any other row needs as many cells as the header.
 - Every bad row is reported, up to the first stray quote or other break in the CSV itself.
 - A header that repeats one of the seven columns is refused.
-- Numbered folders have to run from 0001 with no gap. Other names in the folder are ignored,
-  except that a visible folder with a submission.txt in it is refused.
+- Numbered folders have to run from 0001 with no gap. Other names in the folder are ignored.
+- A submission.txt anywhere else in the folder, at any depth, is refused, even if it's a backup or
+  another year's. Hidden folders and links aren't searched, and a folder that can't be read stops
+  the run.
 - A history that contradicts itself, such as a second accepted original for one identity, is refused.
 - A second run on the same folder waits for the first.

@@ -14,7 +14,8 @@ numbered folder, in the fixed-width format that [FORMAT.md](FORMAT.md) describes
     acme/0001/notice.txt        save the agency's answer here
 
 - Nothing more is filed until that notice is there. To withdraw a submission that you haven't sent,
-  delete its folder. Keep every one that you did send, as it's the only record of what was filed.
+  delete its folder. Keep every one that you did send where it is, as it's the only record of what
+  was filed.
 - `--first` starts a folder, and `--dry-run` prints the explanation and writes nothing.
 - `TABLE` is a UTF-8 CSV file with the columns `year`, `payer_tin`, `account`, `payee_tin`,
   `payee_name`, `paid` and `withheld`, in any order. Others are ignored. It's the client's whole
@@ -50,7 +51,8 @@ which src/layout.stet gives apart from the code.
 **What the agency holds.**
 - Every numbered folder is replayed once, in order from 0001, starting from an agency that holds
   nothing. Each submission is answered by the notice beside it, and if one can't be replayed,
-  nothing is filed. Spelling those files' paths, and noticing a renamed folder, are only tested.
+  nothing is filed. Spelling those files' paths, and noticing a submission that was moved or
+  renamed, are only tested.
 - A submission is read as just the records that its text has.
 - A record counts as accepted only if its notice says `A` for that very record, figures and all, and
   no line says `R` for it. It counts as rejected only if the notice says `R`.

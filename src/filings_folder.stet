@@ -1,5 +1,6 @@
 // The folder that keeps one client's filings for one tax year. Each submission has a numbered
 // folder in it, which also holds its explanation and, once the agency answers, its notice.
+import file_details
 import file_trees
 import io
 import system
@@ -42,9 +43,8 @@ pub fn load(folder: Path, is_first: Bool) -> Agency {
 
   claim if succeeds { is_first == (replay never called) }
 
-  refuse_renamed(folder)
+  refuse_out_of_place(folder, folder, :top)
 
-  // `io.list` would leave out a name that a damaged disk can't look up.
   numbered = io.list_names(folder).filter(name => is_numbered(name))
   if numbered.is_empty() and not is_first {
     fail BadHistory {
@@ -87,18 +87,26 @@ fn is_numbered(name: Str) -> Bool {
   name.bytes.all(byte => byte.is_digit())
 }
 
-// A submission whose folder was renamed may still have been sent, so it can't just be skipped. A
-// hidden folder can, since that's what a save leaves if it's killed.
-fn refuse_renamed(folder: Path) {
-  for entry in io.list(folder) {
-    name = entry.name
-    if not is_numbered(name)
-        and entry.stat.kind is :folder
-        and not name.starts_with(".")
-        and io.exists("{folder}/{name}/{submission_file}") {
+// The client's folder itself, one of its numbered folders, or any other folder below it.
+type Level = top | numbered | other
+
+// A submission that was moved or renamed may still have been sent, so it can't just be skipped. One
+// in a hidden folder can, since that's what a save leaves if it's killed.
+fn refuse_out_of_place(folder: Path, place: Path, level: Level) {
+  for name in io.list_names(place) {
+    if name.starts_with(".") { continue }
+    path: Path = "{place}/{name}"
+    if name == submission_file and level is not :numbered {
       fail BadHistory {
-        message: "{folder}/{name} holds a submission, but isn't named by its number",
+        message: "{path} is out of place: its folder was moved, renamed or copied, "
+          + "or {folder} is the wrong folder",
       }
+    }
+
+    found = file_details.metadata(path, follow: false) else fail io.error(path, :missing)
+    if found.kind is :folder {
+      is_in_place = level is :top and is_numbered(name)
+      refuse_out_of_place(folder, path, if is_in_place { :numbered } else { :other })
     }
   }
 }

@@ -28,6 +28,7 @@ test "the tenth submission is replayed after the ninth" {
   expect load("acme", is_first: false).held == paying_ann(11)
 }
 
+// In these two, the damage only shows in a listing with details, which `load` mustn't rely on.
 test "a submission isn't overlooked when a damaged disk can't look up its folder" {
   file_amounts(1)
   Fs.list_with_stat.answer_next(:ok([]))
@@ -39,6 +40,19 @@ test "a renamed submission isn't overlooked on a damaged disk either" {
   io.rename("acme/0002", "acme/0002 sent")
   Fs.list_with_stat.answer_next(:ok([]))
   expect load("acme", is_first: false) fails BadHistory { .. }
+}
+
+test "a name that's listed, but can't be looked up, isn't passed over" {
+  file_amounts(1)
+  FileInfo.stat.answer_next(:failed(:missing))
+  expect load("acme", is_first: false) fails io.Error { reason: :missing, .. }
+}
+
+test "a link to other papers, or back to the folder, does no harm" {
+  file_amounts(1)
+  file_details.make_symlink(each("../letters", "nowhere", "."), "acme/link")
+  io.make_folders("letters")
+  expect load("acme", is_first: false).held == paying_ann(1)
 }
 
 test "a submission never replaces the one that has its number" {

@@ -3,6 +3,7 @@
 // Compares a client's table with the filings in a folder, and adds the next submission to it.
 import cli
 import error
+import file_details
 import io
 import system
 import ./agency { Agency }
@@ -30,6 +31,7 @@ claim never uses files except [
   io.read_text,
   io.list_names,
   io.exists,
+  file_details.metadata,
   io.lock,
   io.make_folders,
   filings_folder.add,

@@ -101,6 +101,11 @@ test "nothing more is filed until the notice arrives" with scenarios {
   })
 }
 
+fn out_of_place(place: Str, folder: Str) -> Text {
+  "{place}/submission.txt is out of place: its folder was moved, renamed or copied, "
+    + "or {folder} is the wrong folder"
+}
+
 // Stores a copy of the first submission and its notice in another folder, with another header.
 fn copy_first(folder: Str, header: Str) {
   for name in ["submission.txt", "notice.txt"] {
@@ -132,7 +137,7 @@ test "a history that doesn't hold together is refused" with scenarios {
       }
       :renamed => {
         copy_first("0002 sent", "20260002")
-        "acme/0002 sent holds a submission, but isn't named by its number"
+        out_of_place("acme/0002 sent", "acme")
       }
       :misplaced => {
         copy_first("0002", "20260001")
@@ -166,13 +171,6 @@ test "a history that doesn't hold together is refused" with scenarios {
   })
 }
 
-fn out_of_place(place: Str, folder: Str) -> CommandResult {
-  refusal(
-    "{place}/submission.txt is out of place: its folder was moved, renamed or copied, "
-      + "or {folder} is the wrong folder"
-  )
-}
-
 // Moves a submission's files to another folder, and removes the one that they were in.
 fn move_submission(from: Str, to: Str) {
   scenarios.main_host().edit_disk(disk => {
@@ -190,7 +188,7 @@ test "a submission that was moved into another folder isn't filed again" with sc
     expect refile().exit_code == 0
     answer("0002")
     move_submission("acme/0002", place)
-    expect refile() == out_of_place(place, "acme")
+    expect refile() == refusal(out_of_place(place, "acme"))
   })
 }
 
@@ -199,7 +197,7 @@ test "--first doesn't start again in a submission's own folder, or above a clien
   folder = each("acme/0001", ".")
   with_history(() => {
     place = if folder == "." { "./acme/0001" } else { folder }
-    expect run_command("--first {folder} table.csv") == out_of_place(place, folder)
+    expect run_command("--first {folder} table.csv") == refusal(out_of_place(place, folder))
   })
 }
 
