@@ -72,6 +72,11 @@ test "a blank row is skipped, however many cells it has" {
   expect parse(rows).wanted == Map.of_pairs([(ann(), figures(100))])
 }
 
+test "a blank row above the header is skipped too" {
+  rows = each(" ", ",,,,,,") + "\n" + table_of(["2026,110000001,A1,200000001,Ann Lee,1,0"])
+  expect parse(rows).wanted == Map.of_pairs([(ann(), figures(100))])
+}
+
 test "the rows after one with too few or too many cells are still checked" {
   rows = table_of([
     "2026,110000001,A1,200000001,Ann Lee,1",
