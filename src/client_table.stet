@@ -176,7 +176,14 @@ fn bad_cell(cell: Cell, expected: Str) -> BadRow {
 // of its rows.
 type RawRow = List<List<u8>>
 
-spec fn all_rows(text: Str) -> List<RawRow> { csv.table_of(csv.without_bom(text, true), ',') }
+// The header is the first row that isn't blank.
+spec fn all_rows(text: Str) -> List<RawRow> {
+  without_leading_blanks(csv.table_of(csv.without_bom(text, true), ','))
+}
+
+spec fn without_leading_blanks(rows: [RawRow]) -> List<RawRow> {
+  if rows.size > 0 and is_blank_row(rows[0]) { without_leading_blanks(rows[1..]) } else { rows }
+}
 
 spec fn header_of(text: Str) -> List<Column?> {
   (all_rows(text).first() else []).map(cell => cells.column(as_text(cell)))

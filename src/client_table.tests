@@ -111,19 +111,25 @@ type Flaw = other_year | no_amount | short
 
 type Typed = blank(Pick) | good(account: Pick, paid: Cents, withheld: Cents) | flawed(Flaw)
 
-test "a table is accepted, or its bad lines are reported, as a model says" (typed: List<Typed>) {
+const blank_rows: List<Text> = ["", " ,", ",,,,,,"]
+
+test "a table is accepted, or its bad lines are reported, as a model says" (
+  above_header: List<Pick>,
+  typed: List<Typed>,
+) {
   var rows: List<Text> = ["2026,110000001,A1,200000001,Ann Lee,1,0"]
   var wanted: Returns = Map.of_pairs([(ann(), figures(100))])
   var bad_lines = List<Int>()
   for index, row in typed {
+    line = above_header.size + index + 3
     match row {
-      :blank(kind) => rows.push(["", " ,", ",,,,,,"][kind])
+      :blank(kind) => rows.push(blank_rows[kind])
       :good(account, paid, withheld) => {
         rows.push(
           "2026,110000001,{account},200000002,Bob Ray,{in_dollars(paid)},{in_dollars(withheld)}"
         )
         identity = samples.payee("{account}", "200000002", "BOB RAY")
-        if wanted.put(identity, figures(paid, withheld)) is not none { bad_lines.push(index + 3) }
+        if wanted.put(identity, figures(paid, withheld)) is not none { bad_lines.push(line) }
       }
       :flawed(flaw) => {
         rows.push(match flaw {
@@ -132,15 +138,16 @@ test "a table is accepted, or its bad lines are reported, as a model says" (type
           :short => "2026,110000001,X{index},200000003,Cy Orr,1"
         })
 
-        bad_lines.push(index + 3)
+        bad_lines.push(line)
       }
     }
   }
 
+  text = above_header.map(kind => "{blank_rows[kind]}\n").join("") + table_of(rows)
   if bad_lines.is_empty() {
-    expect parse(table_of(rows)) == ClientTable { year: 2026, wanted }
+    expect parse(text) == ClientTable { year: 2026, wanted }
   } else {
-    expect mistakes_in(table_of(rows)).map(mistake => mistake.cut(':').0.to_int())
+    expect mistakes_in(text).map(mistake => mistake.cut(':').0.to_int())
       == bad_lines.map(line => some(line))
   }
 }
