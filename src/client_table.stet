@@ -51,7 +51,12 @@ fn parse_rows(text: Str, edit mistakes: List<Mistake>) -> ClientTable {
 
   // A `named_reader` would stop at the first row of another length, even a blank one.
   var reader = csv.reader(text, ',')
-  header = if reader.next() { reader.row.map(cell => cells.column(cell)) } else { [] }
+  header = if next_filled_row(edit reader) {
+    reader.row.map(cell => cells.column(cell))
+  } else {
+    []
+  }
+
   if header_mistake(header) is some(message) {
     mistakes.push(Mistake { line: reader.line, message })
     return client
@@ -101,6 +106,30 @@ fn parse_rows(text: Str, edit mistakes: List<Mistake>) -> ClientTable {
   }
 
   client
+}
+
+// Reads on to the next row that isn't blank, and returns false if there's none.
+fn next_filled_row(edit reader: csv.Reader) -> Bool {
+  proved require reader.separator_byte() == ',', not reader.is_exact()
+  claim reader.separator_byte() == ',' and not reader.is_exact()
+  claim if succeeds {
+    rows = without_leading_blanks(csv.table_of((old reader).remaining(), ','))
+    if result {
+      rows == [reader.row.map(cell => cell.bytes)] + csv.table_of(reader.remaining(), ',')
+    } else {
+      rows.is_empty()
+    }
+  }
+
+  while reader.next() {
+    invariant reader.separator_byte() == ',' and not reader.is_exact()
+    invariant without_leading_blanks(csv.table_of(reader.remaining(), ','))
+      == without_leading_blanks(csv.table_of((old reader).remaining(), ','))
+
+    if not is_blank(reader.row) { return true }
+  }
+
+  false
 }
 
 fn header_mistake(header: [Column?]) -> Text? {
