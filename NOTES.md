@@ -7,8 +7,22 @@
    rejected amendment or cancellation as what it was, with the table's latest figures.
 2. **What is a payee's identity?** Here it's the payer's TIN, the client's account number for the
    payee, the payee's TIN and the payee's name. A change to any of them is a cancellation and a
-   refiling, even if only the account was renumbered.
+   refiling, even if only the account was renumbered. That includes a spreadsheet's saving account
+   `007` as `7`, or `123456789012` as `1.23457E+11`.
 3. **Which figures does a return have?** Here it has two: the amount paid and the tax withheld.
+4. **Should a table that cancels a whole payer need confirming?** Here it doesn't, so a table with
+   only a header, or another client's table, gives a submission that cancels every return. Only the
+   summary and the sheet show it. An option such as `--drop-payer` could be required.
+5. **Should something outside a submission's folder record that it was made?** Here nothing does,
+   so that deleting the folder withdraws it. If the latest one that was sent is deleted, hidden or
+   moved out of the client's folder, even with a link left under another name, its records are filed
+   again under the same number. A list of submissions and a command to withdraw would stop that.
+6. **Should a refiling wait until its cancellation is accepted?** Here they go together. If only
+   the cancellation is rejected, the agency holds that payment under both identities until the next
+   submission. Waiting would take two submissions for each change of identity.
+7. **Should values that are well formed, but unlikely, be refused?** Here they're filed: a TIN with
+   its dashes anywhere, such as the ZIP code `12345-6789`, a name or an account such as `#N/A`, and
+   more tax withheld than was paid.
 
 ## Rules that must always hold
 1. Once the agency accepts the new submission, it holds exactly my table's figures, to the cent.

@@ -21,7 +21,8 @@ numbered folder, in the fixed-width format that [FORMAT.md](FORMAT.md) describes
   `payee_name`, `paid` and `withheld`, in any order. Others are ignored. It's the client's whole
   year, so **a payee that it leaves out is canceled**.
 - The exit code is 0 on success, 1 if the table or the history is refused, and 2 for a wrong
-  argument or a file that can't be read or written.
+  argument or a file that can't be read or written. If standard output can't be written it's 101, or
+  141 for a closed pipe, and the submission may have been saved all the same.
 
 ## Try it
 Build it with `stet build`, which writes tmp/main. Here `sed` plays the agency, and rejects Dee.
@@ -82,8 +83,8 @@ which src/layout.stet gives apart from the code.
 
 ### Checked on every run
 Before it's saved, a submission's text is read back, and has to give the planned header and records.
-That also checks the order of its lines, and that it has one header, one totals line for each payer
-and an end line. The run stops if it doesn't.
+That also checks that it starts with one header, has one totals line after each payer's records, and
+stops at an end line. The run stops if it doesn't.
 
 ### Only tested
 - That good tables, submissions and notices are accepted, as the proofs would let a reader refuse
@@ -96,7 +97,7 @@ and an end line. The run stops if it doesn't.
 - That a submission is saved whole or not at all, leaving earlier ones alone, despite a crash, a
   power cut, a failing disk or a second run.
 
-Nothing can show that a table is complete, or that the folder of the latest submission that was sent
-hasn't been deleted.
+Nothing checks that a table is complete or is this client's, or that the latest submission that was
+sent hasn't been deleted, hidden or moved out of the folder. So read the sheet before you send.
 
 A million payees took about 8 seconds and 1.2 GB of memory.
