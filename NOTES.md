@@ -1,28 +1,9 @@
 # Notes
 
 ## Open questions about the spec
-1. **Is a rejected amendment or cancellation also "sent again as an original"?** Here it isn't. The
-   agency still holds the record that it was meant to correct, so an original would report that
-   payee twice, and could never cancel one. A rejected original is sent again as an original, and a
-   rejected amendment or cancellation as what it was, with the table's latest figures.
-2. **What is a payee's identity?** Here it's the payer's TIN, the client's account number for the
-   payee, the payee's TIN and the payee's name. A change to any of them is a cancellation and a
-   refiling, even if only the account was renumbered. That includes a spreadsheet's saving account
-   `007` as `7`, or `123456789012` as `1.23457E+11`.
-3. **Which figures does a return have?** Here it has two: the amount paid and the tax withheld.
-4. **Should a table that cancels a whole payer need confirming?** Here it doesn't, so a table with
-   only a header, or another client's table, gives a submission that cancels every return. Only the
-   summary and the sheet show it. An option such as `--drop-payer` could be required.
-5. **Should something outside a submission's folder record that it was made?** Here nothing does,
-   so that deleting the folder withdraws it. If the latest one that was sent is deleted, hidden or
-   moved out of the client's folder, even with a link left under another name, its records are filed
-   again under the same number. A list of submissions and a command to withdraw would stop that.
-6. **Should a refiling wait until its cancellation is accepted?** Here they go together. If only
-   the cancellation is rejected, the agency holds that payment under both identities until the next
-   submission. Waiting would take two submissions for each change of identity.
-7. **Should values that are well formed, but unlikely, be refused?** Here they're filed: a TIN with
-   its dashes anywhere, such as the ZIP code `12345-6789`, a name or an account such as `#N/A`, and
-   more tax withheld than was paid.
+1. **Should other marks of a spreadsheet be refused too?** Only those listed below are. Another
+   error, such as `#CALC!` or the German `#NV`, is filed, and so is an exponent with a decimal
+   comma, such as `1,23457E+11`.
 
 ## Rules that must always hold
 1. Once the agency accepts the new submission, it holds exactly my table's figures, to the cent.
@@ -35,9 +16,36 @@
    written.
 7. An earlier submission or notice is never changed, and a new submission appears whole, with its
    explanation, or not at all.
+8. A payer that my table leaves out is never canceled unless I name it on that run.
+9. A table with a damaged cell files nothing.
+10. Whatever was filed before can still be brought to exactly my table's figures.
 
 ## Other rules
-- The table is the client's whole year. Whatever it leaves out is canceled, even a whole payer.
+- A rejected amendment or cancellation goes again as what it was, with the table's latest figures.
+  The agency still holds the record that it corrects, so an original would report that payee twice.
+- An identity is the payer's TIN, the account, the payee's TIN and the payee's name. A change to any
+  of them is a cancellation and a refiling. `007` and `7` are different accounts.
+- A cancellation and its refiling go together. If only the cancellation is rejected, the agency
+  holds that payment under both identities until the next submission.
+- A return's figures are the amount paid and the tax withheld.
+- The table is the client's whole year. Leaving out some of a payer's rows cancels them, with no
+  option.
+- A payer is *left out* if the agency holds a return for it, and the table has no row for it. The
+  run is refused unless `--drop-payer` names each one. Standard error has a line for each that isn't
+  named, in TIN order, with how many returns would be canceled and the option to add.
+- `--drop-payer` counts for one run, so after a rejected cancellation the payer is named again. Its
+  TIN is written as in the table, and a malformed one is a wrong argument.
+- Naming a payer that still has rows is refused, even if there's nothing to file. Naming one with
+  neither rows nor returns, or naming one twice, has no effect.
+- A dry run refuses the same payers. A bad table, a bad history or another year is reported instead.
+- A row is bad if it has a *damaged cell*, which is any of these:
+  - a payer's or payee's TIN that isn't written as `123456789`, `123-45-6789` or `12-3456789`
+  - a name or an account that, as it would be filed, is exactly `#N/A`, `#REF!`, `#VALUE!`,
+    `#NAME?`, `#DIV/0!`, `#NULL!`, `#NUM!` or `#SPILL!`
+  - an account that, as it would be filed, is one digit, perhaps a point and digits, then `E+` and
+    digits
+  - more withheld than paid, which is reported under `withheld`
+- Those rules are for the table alone. An earlier submission with such values is still read.
 - A payee with zero amounts is filed with zeros. Only removing the row cancels the return.
 - A blank `withheld` is zero. A blank `paid`, a negative amount and a fraction of a cent are refused.
 - Names and account numbers are filed in ASCII capitals, with accents and extra spaces dropped, so
@@ -46,6 +54,8 @@
 - Rows whose cells are all blank are skipped. Any other row needs as many cells as the header.
 - Every bad row is reported, up to the first stray quote or other break in the CSV itself.
 - A header that repeats one of the seven columns is refused.
+- Deleting the latest submission's folder withdraws it. Nothing else records that it was made, so if
+  it had been sent, its records are filed again under the same number.
 - Numbered folders have to run from 0001 with no gap. Other names in the folder are ignored.
 - A submission.txt anywhere else in the folder, at any depth, is refused, even if it's a backup or
   another year's. Hidden folders and links aren't searched, and a folder that can't be read stops
