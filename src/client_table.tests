@@ -19,6 +19,20 @@ test "a table is read as a spreadsheet exports it" {
   expect parse(text) == ClientTable { year: 2026, wanted }
 }
 
+test "a year may be followed by a non-breaking space" {
+  expect mistakes_in(table_of(["2026\u{a0},110000001,A1,200000001,Ann Lee,1,0"])) == []
+}
+
+test "any space may stand around any cell, and after a dollar sign" {
+  space = each(" ", "\t", "\u{a0}", "\u{202f}", "\u{3000}")
+  cell = each("2026", "Year", "Payee Name", "11-0000001", "A1", "Ann Lee", "$12", "0.50")
+  text = "Year,payer_tin,account,payee_tin,Payee Name,paid,withheld\n"
+    + "2026,11-0000001,A1,200000001,Ann Lee,$12,0.50"
+  spaced = "{space}{cell.replace("$", "${space}")}{space}"
+  expect parse(text.replace(cell, spaced))
+    == ClientTable { year: 2026, wanted: Map.of_pairs([(ann(), figures(1200, 50))]) }
+}
+
 test "a table may have no rows, but it needs its header" {
   expect parse(table_of([])) == ClientTable { year: none, wanted: Map() }
   expect mistakes_in("year,payer_tin,account,payee_tin,payee_name\n")
