@@ -47,6 +47,7 @@
   - more withheld than paid, which is reported under `withheld`
 - Those rules are for the table alone. An earlier submission with such values is still read.
 - A payee with zero amounts is filed with zeros. Only removing the row cancels the return.
+- Spaces around a cell, or after a dollar sign, are ignored, even non-breaking ones.
 - A blank `withheld` is zero. A blank `paid`, a negative amount and a fraction of a cent are refused.
 - Names and account numbers are filed in ASCII capitals, with accents and extra spaces dropped, so
   retyping one that way is no change. One that's too long, or in another script, is refused.

@@ -8,10 +8,10 @@ pub type Column = year | payer_tin | account | payee_tin | payee_name | paid | w
 
 // Reads a cell of the header, such as "Payee Name".
 pub fn column(cell: Str) -> Column? {
-  Column.from_name(cell.trim().lower_ascii().replace(" ", "_"))
+  Column.from_name(unicode.trim(cell).lower_ascii().replace(" ", "_"))
 }
 
-pub fn year(cell: Str) -> Year? { Year.of(try cell.trim().to_int()) }
+pub fn year(cell: Str) -> Year? { Year.of(try unicode.trim(cell).to_int()) }
 pub fn account(cell: Str) -> Account? { Account.of(agency_spelling(cell)) }
 pub fn name(cell: Str) -> Name? { Name.of(agency_spelling(cell)) }
 
@@ -21,7 +21,7 @@ pub fn tin(cell: Str) -> Tin? { Tin.of(unicode.trim(cell).replace("-", "")) }
 // Reads dollars, such as 1234, 1234.5 or $1,234.50. An exponent isn't allowed, since a spreadsheet
 // that writes one has dropped digits.
 pub fn cents(cell: Str) -> Cents? {
-  (whole, point) = unicode.trim(cell).trim_prefix("$").trim().cut('.')
+  (whole, point) = unicode.trim(unicode.trim(cell).trim_prefix("$")).cut('.')
   fraction = point else "0"
   if fraction.is_empty() or (whole.is_empty() and point is none) { return none }
   if not has_only_thousands_commas(whole) { return none }
