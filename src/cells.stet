@@ -15,8 +15,20 @@ pub fn year(cell: Str) -> Year? { Year.of(try unicode.trim(cell).to_int()) }
 pub fn account(cell: Str) -> Account? { Account.of(agency_spelling(cell)) }
 pub fn name(cell: Str) -> Name? { Name.of(agency_spelling(cell)) }
 
-// Reads 123456789, 123-45-6789 or 12-3456789.
-pub fn tin(cell: Str) -> Tin? { Tin.of(unicode.trim(cell).replace("-", "")) }
+pub const tin_forms = "123456789, 123-45-6789 or 12-3456789"
+
+// Reads one of the `tin_forms`. With a dash anywhere else, it may be a ZIP code such as 12345-6789.
+pub fn tin(cell: Str) -> Tin? {
+  written = unicode.trim(cell)
+  has_dashes_in_place = match written.size {
+    9 => true
+    10 => written[2] == '-'
+    11 => written[3] == '-' and written[6] == '-'
+    else => false
+  }
+
+  if has_dashes_in_place { Tin.of(written.replace("-", "")) } else { none }
+}
 
 // Reads dollars, such as 1234, 1234.5 or $1,234.50. An exponent isn't allowed, since a spreadsheet
 // that writes one has dropped digits.

@@ -3,6 +3,22 @@ test "a TIN has nine digits, with or without dashes" {
   expect tin(each("", "12345678", "1234567890", "12345678X", "123 45 6789")) is none
 }
 
+test "of all the mixes of digits and dashes, just three are a TIN" {
+  var accepted = List<Text>()
+  for size in 0..=13 {
+    for dashes in 0..2.pow(size) {
+      var cell = ""
+      for place in 0..size {
+        cell.add(if ((dashes >> place) & 1) == 1 { "-" } else { "7" })
+      }
+
+      if tin(cell) is not none { accepted.push(cell) }
+    }
+  }
+
+  expect accepted == ["777777777", "77-7777777", "777-77-7777"]
+}
+
 test "amounts are read to the cent" {
   expect cents(each("1234.5", "1234.50", "1,234.50", " $1,234.500 ", "$ 1234.50")) == 123_450
   expect cents("1,234") == 123_400

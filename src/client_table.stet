@@ -178,7 +178,13 @@ fn read_year(cell: Cell) -> Year {
   cells.year(cell.text) else fail bad_cell(cell, "four digits")
 }
 
-fn read_tin(cell: Cell) -> Tin { cells.tin(cell.text) else fail bad_cell(cell, "nine digits") }
+fn read_tin(cell: Cell) -> Tin {
+  cells.tin(cell.text) else {
+    has_nine = cell.text.bytes.count(byte => byte.is_digit()) == records.tin_width
+    hint = if has_nine { ", as in {cells.tin_forms}" } else { "" }
+    fail bad_cell(cell, "nine digits{hint}")
+  }
+}
 
 fn read_account(cell: Cell) -> Account {
   cells.account(cell.text) else fail bad_text(cell, records.account_width)

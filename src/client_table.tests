@@ -76,6 +76,19 @@ test "every bad row is reported" {
   ]
 }
 
+test "a TIN with its dashes out of place is refused, the payer's or the payee's" {
+  rows = table_of([
+    "2026,11-0000001,A1,200-00-0001,Ann Lee,1200.50,",
+    "2026,11-0000001,B2,12345-6789,Bob Ray,800,80",
+    "2026,-110000001,C3,200-00-0003,Cy Day,700,",
+  ])
+  expected = "nine digits, as in 123456789, 123-45-6789 or 12-3456789"
+  expect mistakes_in(rows) == [
+    "3: payee_tin should be {expected}, not \"12345-6789\"",
+    "4: payer_tin should be {expected}, not \"-110000001\"",
+  ]
+}
+
 test "a name that's too long for its columns is refused, and not cut short" {
   expect mistakes_in(table_of(["2026,110000001,A1,200000001,{"x".repeat(80)},1,0"])).is_empty()
   expect mistakes_in(table_of(["2026,110000001,A1,200000001,{"x".repeat(81)},1,0"])).size == 1
