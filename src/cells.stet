@@ -30,6 +30,22 @@ pub fn tin(cell: Str) -> Tin? {
   if has_dashes_in_place { Tin.of(written.replace("-", "")) } else { none }
 }
 
+// What a spreadsheet shows in place of a value when a formula fails.
+pub fn is_spreadsheet_error(spelled: Str) -> Bool {
+  spelled is "#N/A" | "#REF!" | "#VALUE!" | "#NAME?" | "#DIV/0!" | "#NULL!" | "#NUM!" | "#SPILL!"
+}
+
+// A spreadsheet shortens a long number to one such as 1.23457E+11, and its last digits are lost.
+pub fn is_exponent(account: Account) -> Bool {
+  (mantissa, some(power)) = account.cut_text("E+") else return false
+  (whole, fraction) = mantissa.cut('.')
+  whole.size == 1 and is_digits(whole) and is_digits(fraction else "0") and is_digits(power)
+}
+
+fn is_digits(text: Str) -> Bool {
+  not text.is_empty() and text.bytes.all(byte => byte.is_digit())
+}
+
 // Reads dollars, such as 1234, 1234.5 or $1,234.50. An exponent isn't allowed, since a spreadsheet
 // that writes one has dropped digits.
 pub fn cents(cell: Str) -> Cents? {

@@ -19,6 +19,19 @@ test "of all the mixes of digits and dashes, just three are a TIN" {
   expect accepted == ["777777777", "77-7777777", "777-77-7777"]
 }
 
+test "of all the short mixes of digits, points, Es and signs, just these are exponents" {
+  var found = List<Text>()
+  for size in 1..=7 {
+    for code in 0..5.pow(size) {
+      var cell = ""
+      for place in 0..size { cell.add(["7", ".", "E", "+", "-"][code / 5.pow(place) % 5]) }
+      if is_exponent(cell) { found.push(cell) }
+    }
+  }
+
+  expect found.sorted() == ["7.77E+7", "7.7E+7", "7.7E+77", "7E+7", "7E+77", "7E+777", "7E+7777"]
+}
+
 test "amounts are read to the cent" {
   expect cents(each("1234.5", "1234.50", "1,234.50", " $1,234.500 ", "$ 1234.50")) == 123_450
   expect cents("1,234") == 123_400

@@ -187,11 +187,16 @@ fn read_tin(cell: Cell) -> Tin {
 }
 
 fn read_account(cell: Cell) -> Account {
-  cells.account(cell.text) else fail bad_text(cell, records.account_width)
+  account = cells.account(cell.text) else fail bad_text(cell, records.account_width)
+  if cells.is_spreadsheet_error(account) { fail spreadsheet_error(cell) }
+  if cells.is_exponent(account) { fail bad_cell(cell, "written in full, with no exponent") }
+  account
 }
 
 fn read_name(cell: Cell) -> Name {
-  cells.name(cell.text) else fail bad_text(cell, records.name_width)
+  name = cells.name(cell.text) else fail bad_text(cell, records.name_width)
+  if cells.is_spreadsheet_error(name) { fail spreadsheet_error(cell) }
+  name
 }
 
 fn read_cents(cell: Cell) -> Cents {
@@ -202,6 +207,8 @@ fn read_cents(cell: Cell) -> Cents {
 fn bad_text(cell: Cell, width: Int) -> BadRow {
   bad_cell(cell, "1 to {width} Latin letters, digits or punctuation marks")
 }
+
+fn spreadsheet_error(cell: Cell) -> BadRow { bad_cell(cell, "free of spreadsheet errors") }
 
 fn bad_cell(cell: Cell, expected: Str) -> BadRow {
   BadRow { message: "{cell.column.name} should be {expected}, not \"{cell.text}\"" }

@@ -89,6 +89,34 @@ test "a TIN with its dashes out of place is refused, the payer's or the payee's"
   ]
 }
 
+test "a spreadsheet's error is refused as a name or an account, however it's typed" {
+  error = each("#N/A", "#REF!", "#VALUE!", "#NAME?", "#DIV/0!", "#NULL!", "#NUM!", "#SPILL!")
+  cell = each(copy error, error.lower_ascii(), " {error}\u{a0}", error.replace("#", "＃\u{200b}"))
+  rows = table_of([
+    "2026,110000001,A1,200000001,{cell},1,0",
+    "2026,110000001,{cell},200000002,Bob Ray,1,0",
+  ])
+  expect mistakes_in(rows) == [
+    "2: payee_name should be free of spreadsheet errors, not \"{cell}\"",
+    "3: account should be free of spreadsheet errors, not \"{cell}\"",
+  ]
+}
+
+test "an exponent is refused as an account, but not as a name" {
+  cell = each("1.23457E+11", "1e+15", " 0.0E+00\u{a0}", "９Ｅ＋９")
+  rows = table_of([
+    "2026,110000001,A1,200000001,{cell},1,0",
+    "2026,110000001,{cell},200000002,Bob Ray,1,0",
+  ])
+  expect mistakes_in(rows)
+    == ["3: account should be written in full, with no exponent, not \"{cell}\""]
+}
+
+test "a name or an account that only resembles an error or an exponent is accepted" {
+  cell = each("#1 Plumbing", "N/A", "#N/A 2", "#REF", "12E45", "12E+45", "AE+1", "1E+5A", "1.AE+5")
+  expect mistakes_in(table_of(["2026,110000001,{cell},200000001,{cell},1,0"])) == []
+}
+
 test "a name that's too long for its columns is refused, and not cut short" {
   expect mistakes_in(table_of(["2026,110000001,A1,200000001,{"x".repeat(80)},1,0"])).is_empty()
   expect mistakes_in(table_of(["2026,110000001,A1,200000001,{"x".repeat(81)},1,0"])).size == 1
