@@ -166,6 +166,7 @@ fn parse_row(header: [Column?], row: [Text]) -> Row {
   paid = read_cents(cell_in(header, row, :paid))
   withheld_cell = cell_in(header, row, :withheld)
   withheld = if withheld_cell.text.is_blank() { 0 } else { read_cents(withheld_cell) }
+  if withheld > paid { fail bad_cell(withheld_cell, "no more than was paid") }
   Row { year, identity, figures: Figures { paid, withheld } }
 }
 

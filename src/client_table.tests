@@ -13,9 +13,9 @@ test "a table is read as a spreadsheet exports it" {
     + "Ann Lee,a1,200-00-0001,11-0000001,\"$1,200.50\",30,2026,\"two\nlines\"\r\n"
     + ",,,,,,,\r\n"
     + " bob  ray ,B2,200000002,110000001,0,,2026,\r\n"
-    + "Cy O’Hara,C3,200000003,110000002,0.01,0.02,2026,\r\n"
+    + "Cy O’Hara,C3,200000003,110000002,0.02,0.01,2026,\r\n"
   wanted: Returns =
-    Map.of_pairs([(ann(), figures(120_050, 3000)), (bob(), figures(0)), (cy(), figures(1, 2))])
+    Map.of_pairs([(ann(), figures(120_050, 3000)), (bob(), figures(0)), (cy(), figures(2, 1))])
   expect parse(text) == ClientTable { year: 2026, wanted }
 }
 
@@ -117,6 +117,18 @@ test "a name or an account that only resembles an error or an exponent is accept
   expect mistakes_in(table_of(["2026,110000001,{cell},200000001,{cell},1,0"])) == []
 }
 
+test "as much may be withheld as was paid, but not a cent more" {
+  rows = table_of([
+    "2026,110000001,A1,200000001,Ann Lee,50.00,50",
+    "2026,110000001,B2,200000002,Bob Ray,80.00,80.01",
+    "2026,110000001,C3,200000003,Cy Day,0,$.01",
+  ])
+  expect mistakes_in(rows) == [
+    `3: withheld should be no more than was paid, not "80.01"`,
+    `4: withheld should be no more than was paid, not "$.01"`,
+  ]
+}
+
 test "a name that's too long for its columns is refused, and not cut short" {
   expect mistakes_in(table_of(["2026,110000001,A1,200000001,{"x".repeat(80)},1,0"])).is_empty()
   expect mistakes_in(table_of(["2026,110000001,A1,200000001,{"x".repeat(81)},1,0"])).size == 1
@@ -162,9 +174,9 @@ test "a column that's read can't appear twice, but one that's ignored can" {
 
 // The claims would let `parse` refuse a good table, and don't say which lines it reports.
 type Pick = Int where 0 <= it <= 2
-type Flaw = other_year | no_amount | short
+type Flaw = other_year | no_amount | short | zip_code | failed_lookup | exponent
 
-type Typed = blank(Pick) | good(account: Pick, paid: Cents, withheld: Cents) | flawed(Flaw)
+type Typed = blank(Pick) | filled(account: Pick, paid: Cents, withheld: Cents) | flawed(Flaw)
 
 const blank_rows: List<Text> = ["", " ,", ",,,,,,"]
 
@@ -179,18 +191,23 @@ test "a table is accepted, or its bad lines are reported, as a model says" (
     line = above_header.size + index + 3
     match row {
       :blank(kind) => rows.push(blank_rows[kind])
-      :good(account, paid, withheld) => {
+      :filled(account, paid, withheld) => {
         rows.push(
           "2026,110000001,{account},200000002,Bob Ray,{in_dollars(paid)},{in_dollars(withheld)}"
         )
         identity = samples.payee("{account}", "200000002", "BOB RAY")
-        if wanted.put(identity, figures(paid, withheld)) is not none { bad_lines.push(line) }
+        if withheld > paid or wanted.put(identity, figures(paid, withheld)) is not none {
+          bad_lines.push(line)
+        }
       }
       :flawed(flaw) => {
         rows.push(match flaw {
           :other_year => "2025,110000001,X{index},200000003,Cy Orr,1,0"
           :no_amount => "2026,110000001,X{index},200000003,Cy Orr,,0"
           :short => "2026,110000001,X{index},200000003,Cy Orr,1"
+          :zip_code => "2026,110000001,X{index},20000-0003,Cy Orr,1,0"
+          :failed_lookup => "2026,110000001,X{index},200000003,#N/A,1,0"
+          :exponent => "2026,110000001,1E+{index},200000003,Cy Orr,1,0"
         })
 
         bad_lines.push(line)

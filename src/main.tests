@@ -299,6 +299,30 @@ fn expect_totals(sent: Str) {
   }
 }
 
+// Runs a command that has to be refused and to write nothing, and returns its standard error.
+fn refused_with(arguments: Str) -> Text {
+  before = every_file()
+  outcome = run_command(arguments)
+  expect outcome.exit_code == 1 and outcome.stdout == ""
+  expect every_file() == before
+  outcome.stderr
+}
+
+// Rows with more withheld than paid are refused. The client then swaps those two amounts.
+fn mend_overwithheld(edit rows: Map<Slot, Row>, command: Str) {
+  write_file("table.csv", model_table(rows))
+  var expected = ""
+  for at, slot in rows.keys() {
+    edit row = rows[slot]
+    if row.withheld <= row.paid { continue }
+    expected.add("refile: table.csv:{at + 2}: withheld should be no more than was paid, ")
+    expected.add("not \"{model_dollars[row.withheld]}\"\n")
+    swap(edit row.paid, edit row.withheld)
+  }
+
+  if not expected.is_empty() { expect refused_with(command) == expected }
+}
+
 fn play(season: [Round]) {
   var rows = Map<Slot, Row>(), held = Map<Text, Text>(), filed = 0
   var rejected = List<(Text, Text)>(), saved = Map<Text, Text>()
@@ -307,9 +331,11 @@ fn play(season: [Round]) {
       if edited is some(row) { rows[slot] = row } else { _ = rows.swap_remove(slot) }
     }
 
+    command = if filed == 0 { "--first acme table.csv" } else { "acme table.csv" }
+    mend_overwithheld(edit rows, command)
     wanted = model_returns(rows)
     write_file("table.csv", model_table(rows))
-    outcome = if filed == 0 { file_first() } else { refile() }
+    outcome = run_command(command)
     expect outcome.exit_code == 0
     place = "acme/{(filed + 1).zero_pad(4)}"
     expect (read_file("{place}/submission.txt") is none) == (held == wanted)
@@ -359,9 +385,9 @@ test "a season with every kind of reason agrees with the model" with scenarios {
   with_tool(() => play([
     one_edit(Row { tin: 0, name: 0, paid: 1, withheld: 1 }, rejected: 1),
     one_edit(Row { tin: 0, name: 0, paid: 2, withheld: 1 }, rejected: 1),  // sent again
-    one_edit(Row { tin: 1, name: 0, paid: 2, withheld: 1 }, rejected: 0),  // sent in its place
-    one_edit(Row { tin: 1, name: 0, paid: 1, withheld: 2 }, rejected: 1),  // amended
-    one_edit(Row { tin: 1, name: 1, paid: 1, withheld: 2 }, rejected: 1),  // both are now held
+    one_edit(Row { tin: 1, name: 0, paid: 2, withheld: 0 }, rejected: 0),  // sent in its place
+    one_edit(Row { tin: 1, name: 0, paid: 1, withheld: 1 }, rejected: 1),  // amended
+    one_edit(Row { tin: 1, name: 1, paid: 1, withheld: 1 }, rejected: 1),  // both are now held
     one_edit(Row { tin: 0, name: 1, paid: 0, withheld: 0 }, rejected: 5),  // a third identity
     one_edit(none, rejected: 0),
   ]))
