@@ -2,6 +2,8 @@
 import ./agency { Agency }
 import ./client_table { ClientTable }
 import ./corrections
+import ./dropped_payers
+import ./records { Tin }
 import ./submission { Header, Number, Submission, Year }
 
 // Only `prepare` makes one, so its text has always been checked.
@@ -18,8 +20,8 @@ pub CannotFile is Shown {
   }
 }
 
-// Returns none if there's nothing to file.
-pub fn prepare(agency: Agency, client: ClientTable) -> Filing? {
+// Returns none if there's nothing to file. `dropped` names the payers that may be canceled whole.
+pub fn prepare(agency: Agency, client: ClientTable, dropped: [Tin] = []) -> Filing? {
   claim if succeeds { (result is none) == (agency.held == client.wanted) }
 
   // The text holds just the needed records, and applying them gives the client's figures.
@@ -52,6 +54,7 @@ pub fn prepare(agency: Agency, client: ClientTable) -> Filing? {
     fail CannotFile.other_year(latest.year, year)
   }
 
+  dropped_payers.check(agency.held, client.wanted, dropped)
   if agency.held == client.wanted { return none }
   changes = corrections.plan(agency.held, client.wanted)
   next = Submission { header: next_header(agency, client), changes }

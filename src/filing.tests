@@ -12,8 +12,8 @@ test "the first submission takes its year from the table" {
   expect filing?.submission.header == Header { year: 2025, number: 1 }
 }
 
-test "an empty table cancels everything, in the next submission of the same year" {
-  filing = prepare(holding_ann(7), ClientTable { year: none, wanted: Map() })
+test "an empty table cancels the named payers, in the next submission of the same year" {
+  filing = prepare(holding_ann(7), ClientTable { year: none, wanted: Map() }, [ann().payer])
   changes = Map.of_pairs([(ann(), Change.canceled)])
   expect filing?.submission == Submission { header: Header { year: 2026, number: 8 }, changes }
 }
@@ -31,5 +31,6 @@ test "another year's table is refused, even if its figures are the same" {
 }
 
 test "a submission's number never wraps" {
-  expect prepare(holding_ann(9999), ClientTable { year: none, wanted: Map() }) fails :out_of_numbers
+  empty = ClientTable { year: none, wanted: Map() }
+  expect prepare(holding_ann(9999), empty, [ann().payer]) fails :out_of_numbers
 }

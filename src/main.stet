@@ -1,4 +1,4 @@
-// refile [--first] [--dry-run] FOLDER TABLE
+// refile [--first] [--dry-run] [--drop-payer TIN]... FOLDER TABLE
 //
 // Compares a client's table with the filings in a folder, and adds the next submission to it.
 import cli
@@ -7,10 +7,13 @@ import file_details
 import io
 import system
 import ./agency { Agency }
+import ./cells
 import ./client_table { BadTable, ClientTable }
+import ./dropped_payers { WrongPayers }
 import ./explanation
 import ./filing { CannotFile }
 import ./filings_folder { BadHistory }
+import ./records { Tin }
 
 // Writes the correction records that bring the agency into agreement with a client's table.
 data Options {
@@ -18,10 +21,26 @@ data Options {
   table_file: cli.File,  // the client's current figures, as CSV
   first: Bool,           // start a folder: nothing has been filed for this client and year
   dry_run: Bool,         // print the explanation sheet, and write nothing
+  dropped: List<Payer>,  // cancel all of this payer's returns, as the table has no row for it
 }
 
 Options is cli.Cli {
-  folder as "FOLDER", table_file as "TABLE", dry_run as "-n --dry-run"
+  folder as "FOLDER",
+  table_file as "TABLE",
+  dry_run as "-n --dry-run",
+  dropped as "--drop-payer TIN"
+}
+
+// A payer on the command line, whose TIN is written as in the table.
+data Payer { tin: Tin }
+
+Payer is Shown {
+  fn text(self) -> Text { @tin }
+}
+
+Payer is FromText {
+  misfit = "must be nine digits, as in {cells.tin_forms}"
+  fn read(text: Str) -> Payer? { Payer { tin: try cells.tin(text) } }
 }
 
 // The program reads, locks and makes folders. Its only way to write a file is `add`, which makes a
@@ -49,13 +68,13 @@ fn run(options: Options) {
   }
 
   // What's prepared, in a dry run too, comes from the table and the folder that were named.
-  claim before filing.prepare(_, client) {
+  claim before filing.prepare(_, client, _) {
     last client_table.parse(text) returned parsed
       and identical(parsed, client)
       and io.read_text(options.table_file.path()) returned text
   }
 
-  claim before filing.prepare(agency, _) {
+  claim before filing.prepare(agency, _, _) {
     if filings_folder.load called {
       last filings_folder.load(options.folder.path(), options.first) returned loaded
         and identical(loaded, agency)
@@ -71,7 +90,7 @@ fn run(options: Options) {
   claim before filings_folder.add(folder, saved, sheet) {
     folder == options.folder.path()
       and filings_folder.add never called
-      and last filing.prepare(history, client) returned some(prepared)
+      and last filing.prepare(history, client, _) returned some(prepared)
       and identical(prepared, saved)
       and explanation.write(history, client.wanted, saved.submission) returned sheet
   }
@@ -79,24 +98,31 @@ fn run(options: Options) {
   // A real run only succeeds without saving a submission if the agency already agrees.
   claim if succeeds and not options.dry_run {
     filings_folder.add returned _
-      or any filing.prepare(agency, client) returned _ { agency.held == client.wanted }
+      or any filing.prepare(agency, client, _) returned _ { agency.held == client.wanted }
   }
 
   // A bad table doesn't even get a folder made.
   claim before io.make_folders(_, _) { client_table.parse returned _ }
 
   folder = options.folder.path()
+  dropped = options.dropped.map(payer => payer.tin)
   client = client_table.parse(io.read_text(options.table_file.path()))
   if options.dry_run {
     is_new = options.first and not io.exists(folder)
-    preview(if is_new { Agency {} } else { filings_folder.load(folder, options.first) }, client)
+    agency = if is_new { Agency {} } else { filings_folder.load(folder, options.first) }
+    preview(agency, client, dropped)
     return
   }
 
-  if options.first { io.make_folders(folder) }
+  if options.first {
+    // `prepare` would refuse the same payers, but by then there'd be an empty folder.
+    if not io.exists(folder) { dropped_payers.check(Map(), client.wanted, dropped) }
+    io.make_folders(folder)
+  }
+
   _lock = io.lock("{folder}/")
   agency = filings_folder.load(folder, options.first)
-  next = filing.prepare(agency, client) else {
+  next = filing.prepare(agency, client, dropped) else {
     Console.print(nothing_to_file)
     return
   }
@@ -106,8 +132,8 @@ fn run(options: Options) {
   Console.print("Wrote {place}: {explanation.summary(client.wanted, next.submission.changes)}")
 }
 
-fn preview(agency: Agency, client: ClientTable) {
-  Console.print(match filing.prepare(agency, client) {
+fn preview(agency: Agency, client: ClientTable, dropped: [Tin]) {
+  Console.print(match filing.prepare(agency, client, dropped) {
     some(next) => explanation.write(agency, client.wanted, next.submission).trim_end()
     none => nothing_to_file
   })
@@ -134,6 +160,10 @@ fn main() -> u8 {
           _ = report(refused, "{options.table_file.path()}:{mistake.line}: {mistake.message}")
         }
 
+        refused
+      }
+      WrongPayers(wrong) => {
+        for message in wrong.messages() { _ = report(refused, message) }
         refused
       }
       BadHistory(bad) => report(refused, bad.message)

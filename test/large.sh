@@ -27,3 +27,10 @@ make_table 2
 "$PROGRAM" firm table.csv | grep -F '20000 original, 20000 amended, 20000 canceled; 160000 unchanged'
 accept 0002
 "$PROGRAM" firm table.csv | grep -F 'Nothing to file'
+
+head -n 1 table.csv > empty.csv
+code=0
+"$PROGRAM" firm empty.csv 2> err || code=$?
+test "$code" = 1
+test "$(grep -c 'its 2,000 returns' err)" = 100
+"$PROGRAM" $(sed 's/.* add //' err) firm empty.csv | grep -F '0 original, 0 amended, 200000 canceled'

@@ -1,5 +1,5 @@
 #!/bin/sh
-# Runs the built program, $PROGRAM, through a rejection and its refiling, in an empty folder.
+# Runs the built program, $PROGRAM, through a rejection and a dropped payer, in an empty folder.
 set -eu
 
 cat > table.csv <<'END'
@@ -31,3 +31,11 @@ grep -F 'NO MATCH' acme/0002/explanation.txt
 answer 0002 ''
 "$PROGRAM" acme table.csv | grep -F 'Nothing to file'
 test "$(ls -A acme | tr '\n' ' ')" = '0001 0002 '
+
+# The limits name the folder and the table by position, so an option's value mustn't shift them.
+head -n 1 table.csv > empty.csv
+code=0
+"$PROGRAM" acme empty.csv 2> err || code=$?
+test "$code" = 1
+grep -F 'its 2 returns, add --drop-payer 110000001' err
+"$PROGRAM" --drop-payer 11-0000001 acme empty.csv | grep -F '0 original, 0 amended, 2 canceled'
