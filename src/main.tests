@@ -223,6 +223,68 @@ test "a bad table is refused, and nothing is written" with scenarios {
   })
 }
 
+test "a table with damaged cells files nothing, and each one is reported" with scenarios {
+  mode = each("", "--dry-run")
+  with_history(() => {
+    write_file("table.csv", table_of([
+      "2026,11-0000001,A1,200-00-0001,#N/A,1200.50,",
+      "2026,11-0000001,1.23457E+11,200-00-0002,Bob Ray,800,80",
+      "2026,11-0000001,C3,12345-6789,Cy Day,800,80",
+      "2026,11-0000001,D4,200-00-0004,Dee Fox,80.00,80.01",
+    ]))
+    expect refused_with("{mode} acme table.csv").lines() == [
+      `refile: table.csv:2: payee_name should be free of spreadsheet errors, not "#N/A"`,
+      `refile: table.csv:3: account should be written in full, with no exponent, not "1.23457E+11"`,
+      "refile: table.csv:4: payee_tin should be nine digits, "
+        + `as in 123456789, 123-45-6789 or 12-3456789, not "12345-6789"`,
+      `refile: table.csv:5: withheld should be no more than was paid, not "80.01"`,
+    ]
+  })
+}
+
+test "cells that only look damaged are filed" with scenarios {
+  with_tool(() => {
+    write_file("table.csv", table_of([
+      "2026\u{a0},11-0000001,12E45,20-0000001,#1 Plumbing,50.00,50",
+    ]))
+    expect file_first() == CommandResult {
+      stdout: "Wrote acme/0001: 1 original, 0 amended, 0 canceled; 0 unchanged and left out\n",
+    }
+  })
+}
+
+// Writes a record by FORMAT.md's columns, whatever its values are.
+fn original(account: Str, tin: Str, name: Str, paid: Int, withheld: Int) -> Text {
+  "O110000001{account.pad_end(20)}{tin}{name.pad_end(80)}{paid.zero_pad(12)}{withheld.zero_pad(12)}"
+}
+
+test "damaged values that were filed earlier are corrected by a mended table" with scenarios {
+  (account, name) = each(("1.23457E+11", "#N/A"), ("#REF!", "ANN LEE"))
+  with_tool(() => {
+    lines: List<Text> = [
+      "H20260001",
+      original(account, "200000001", name, 120_050, 0),
+      original("B2", "200000002", "BOB RAY", 8000, 80_000),
+      original("C3", "200000003", "CY DAY", 70_000, 0),
+      "T110000001{3.zero_pad(12)}{198_050.zero_pad(24)}{80_000.zero_pad(24)}",
+      "Z{3.zero_pad(12)}",
+    ]
+    write_file("acme/0001/submission.txt", lines.join("\n"))
+    answer("0001")
+    write_file("table.csv", table_of([
+      "2026,11-0000001,123456789012,200-00-0001,Ann Lee,1200.50,",
+      "2026,11-0000001,B2,200-00-0002,Bob Ray,800,80",
+      "2026,11-0000001,C3,200-00-0003,Cy Day,700,",
+    ]))
+    expect refile() == CommandResult {
+      stdout: "Wrote acme/0002: 1 original, 1 amended, 1 canceled; 1 unchanged and left out\n",
+    }
+
+    answer("0002")
+    expect refile().stdout.starts_with("Nothing to file")
+  })
+}
+
 const cy_row = "2026,110000002,C3,200000003,Cy Day,700,"
 
 // Has the agency accept Ann, two returns of a second payer and one of a third. Then leaves only Ann
