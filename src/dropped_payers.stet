@@ -1,35 +1,51 @@
 // Canceling a whole payer is rare, and an incomplete table would do it by accident. So whoever runs
 // the command has to name each payer that's to be dropped.
 import ./records { Returns, Tin }
+import ./totals
 
 // Every payer is reported at once, so that the command only has to be mended once.
 pub data WrongPayers {
-  unnamed: Map<Tin, Int>,  // left out of the table but not named, with the number of returns held
-  with_rows: List<Tin>,    // named, though the table has rows for them
+  unnamed: Returns,      // what the agency holds for the payers that are left out but not named
+  with_rows: List<Tin>,  // the payers that are named, though the table has rows for them
 }
 
 // Fails if a payer that the table leaves out isn't named, or if one that still has rows is.
 pub fn check(held: Returns, wanted: Returns, named: [Tin]) {
-  var in_table = Set<Tin>()
-  for identity, _ in wanted { in_table.add(identity.payer) }
+  claim succeeds == are_rightly_named(held, wanted, named)
 
-  dropped = Set.of(named)
-  var unnamed = Map<Tin, Int>()
-  for identity, _ in held {
-    payer = identity.payer
-    if not in_table.has(payer) and not dropped.has(payer) { unnamed.increment(payer) }
+  var in_table = Set<Tin>()
+  for identity, _ in wanted {
+    invariant every payer in in_table { has_payer(wanted, payer) }
+    invariant every done, _ in wanted { _rest.has(done) or in_table.has(done.payer) }
+
+    in_table.add(identity.payer)
   }
 
+  dropped = Set.of(named)
+  unnamed = held.filter(
+    (identity, _) => not in_table.has(identity.payer) and not dropped.has(identity.payer)
+  )
   with_rows = dropped.keys().filter(payer => in_table.has(payer))
   if not unnamed.is_empty() or not with_rows.is_empty() { fail WrongPayers { unnamed, with_rows } }
 }
 
 pub fn WrongPayers.messages(self) -> List<Text> {
-  left_out = @unnamed.keys().sorted().map(payer => {
-    returns = @unnamed[payer].with_noun("return")
+  payers = totals.of_returns(@unnamed)
+  left_out = payers.keys().sorted().map(payer => {
+    returns = payers[payer].count.with_noun("return")
     "the table leaves out payer {payer}; to cancel its {returns}, add --drop-payer {payer}"
   })
 
   left_out
     + @with_rows.sorted().map(payer => "payer {payer} still has rows, so it can't be dropped")
+}
+
+pub spec fn has_payer(filed: Returns, payer: Tin) -> Bool {
+  any identity, _ in filed { identity.payer == payer }
+}
+
+pub spec fn are_rightly_named(held: Returns, wanted: Returns, named: [Tin]) -> Bool {
+  (every identity, _ in held {
+    has_payer(wanted, identity.payer) or named.has(identity.payer)
+  }) and every payer in named { not has_payer(wanted, payer) }
 }

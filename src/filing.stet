@@ -44,11 +44,21 @@ pub fn prepare(agency: Agency, client: ClientTable, dropped: [Tin] = []) -> Fili
       and header.year == (client.year else header.year)
   }
 
-  // Only another year's table is refused, or a change after submission 9999.
+  // Once the agency accepts that text, no payer has lost all of its returns without being named.
+  claim if succeeds and result is some(filing) {
+    after = corrections.apply(agency.held, submission.parse(filing.text).changes)
+    every identity, _ in agency.held {
+      dropped_payers.has_payer(after, identity.payer) or dropped.has(identity.payer)
+    }
+  }
+
+  // It's only refused for the wrong payers, for another year, or for a change after submission
+  // 9999. So no value that the agency holds, however damaged, stands in the way of correcting it.
   claim fails
-    == (agency.latest is some(latest)
-      and ((client.year is some(year) and year != latest.year)
-        or (latest.number == 9999 and agency.held != client.wanted)))
+    == (not dropped_payers.are_rightly_named(agency.held, client.wanted, dropped)
+      or (agency.latest is some(latest)
+        and ((client.year is some(year) and year != latest.year)
+          or (latest.number == 9999 and agency.held != client.wanted))))
 
   if agency.latest is some(latest) and client.year is some(year) and year != latest.year {
     fail CannotFile.other_year(latest.year, year)

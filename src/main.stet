@@ -86,6 +86,9 @@ fn run(options: Options) {
     }
   }
 
+  // The payers that may be dropped are the ones on this run's command line.
+  claim before filing.prepare(_, _, named) { named == options.dropped.map(payer => payer.tin) }
+
   // Only that is saved: once, in the same folder, and with its own sheet.
   claim before filings_folder.add(folder, saved, sheet) {
     folder == options.folder.path()
