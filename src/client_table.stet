@@ -23,6 +23,10 @@ pub fn parse(text: Str) -> ClientTable {
   }
 
   claim if succeeds { has_distinct_accounts(result.wanted) }
+  claim if succeeds {
+    every identity, figures in result.wanted { is_undamaged(identity, figures) }
+  }
+
   claim if fails BadTable(bad) { not bad.mistakes.is_empty() }
 
   var mistakes = List<Mistake>()
@@ -39,6 +43,10 @@ pub fn parse(text: Str) -> ClientTable {
 fn parse_rows(text: Str, edit mistakes: List<Mistake>) -> ClientTable {
   proved require mistakes.is_empty()
   claim if succeeds { has_distinct_accounts(result.wanted) }
+  claim if succeeds {
+    every identity, figures in result.wanted { is_undamaged(identity, figures) }
+  }
+
   claim if succeeds and has_each_column_once(header_of(text)) {
     is_read_from(result, header_of(text), rows_of(text), mistakes.size)
   }
@@ -75,6 +83,7 @@ fn parse_rows(text: Str, edit mistakes: List<Mistake>) -> ClientTable {
 
     invariant client.year is not none or client.wanted.is_empty()
     invariant has_distinct_accounts(client.wanted)
+    invariant every identity, figures in client.wanted { is_undamaged(identity, figures) }
     invariant is_read_from(client, header, rows[..done], mistakes.size)
     invariant if mistakes.is_empty() { has_every_row(client, header, rows[..done]) }
 
@@ -150,6 +159,8 @@ fn parse_row(header: [Column?], row: [Text]) -> Row {
   claim if succeeds {
     says(header, row.map(cell => cell.bytes), result.year, result.identity, result.figures)
   }
+
+  claim if succeeds { is_undamaged(result.identity, result.figures) }
 
   if row.size != header.size {
     fail BadRow { message: "{csv.ErrorKind.wrong_cell_count.message()}" }
@@ -297,6 +308,13 @@ spec fn has_every_row(client: ClientTable, header: [Column?], rows: [RawRow]) ->
       says(header, row, client.year, identity, figures)
     }
   }
+}
+
+spec fn is_undamaged(identity: Identity, figures: Figures) -> Bool {
+  not cells.is_spreadsheet_error(identity.name)
+    and not cells.is_spreadsheet_error(identity.account)
+    and not cells.is_exponent(identity.account)
+    and figures.withheld <= figures.paid
 }
 
 spec fn has_distinct_accounts(wanted: Returns) -> Bool {
