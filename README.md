@@ -4,7 +4,7 @@ Compares a client's current payee figures with the returns that were already fil
 the corrections that the agency needs: an original, an amended amount, or a cancellation and a
 refiling for a changed identity.
 
-    refile [--first] [--dry-run] FOLDER TABLE
+    refile [--first] [--dry-run] [--drop-payer TIN]... FOLDER TABLE
 
 `FOLDER` keeps one client's filings for one tax year. Each run that has something to file adds a
 numbered folder, in the fixed-width format that [FORMAT.md](FORMAT.md) describes.
@@ -20,9 +20,17 @@ numbered folder, in the fixed-width format that [FORMAT.md](FORMAT.md) describes
 - `TABLE` is a UTF-8 CSV file with the columns `year`, `payer_tin`, `account`, `payee_tin`,
   `payee_name`, `paid` and `withheld`, in any order. Others are ignored. It's the client's whole
   year, so **a payee that it leaves out is canceled**.
-- The exit code is 0 on success, 1 if the table or the history is refused, and 2 for a wrong
-  argument or a file that can't be read or written. If standard output can't be written it's 101, or
-  141 for a closed pipe, and the submission may have been saved all the same.
+- If it leaves out a whole payer that the agency holds returns for, the run is refused. To cancel
+  those returns, add `--drop-payer TIN` for each such payer, on that run. A payer that still has
+  rows can't be named.
+- A table with a damaged cell is refused: a TIN such as `12345-6789`, a name or an account such as
+  `#N/A`, an account such as `1.23457E+11`, or more withheld than paid. [NOTES.md](NOTES.md) has the
+  exact rules.
+- **A spreadsheet may drop an account's leading zeros.** `007` and `7` are different accounts, so
+  that would cancel the return and refile it. Format the column as text.
+- The exit code is 0 on success, 1 if the table, the history or the named payers are refused, and 2
+  for a wrong argument or a file that can't be read or written. If standard output can't be written
+  it's 101, or 141 for a closed pipe, and the submission may have been saved all the same.
 
 ## Try it
 Build it with `stet build`, which writes tmp/main. Here `sed` plays the agency, and rejects Dee.
@@ -46,8 +54,11 @@ which src/layout.stet gives apart from the code.
   row's cells. There are no other returns, and no two have one payer and account.
 - If its header and the CSV itself are sound, the returns and the mistakes that are found add up to
   the number of those rows. A table with any mistake is refused.
-- What a single cell means, such as that `$1,200.50` is 120050 cents or that `Payee Name` names a
-  column, is only tested.
+- No return in an accepted table has more withheld than paid, a name or an account that was
+  recognized as a spreadsheet's error, or an account that was recognized as an exponent.
+  Recognizing those is only tested.
+- What a single cell means, such as that `$1,200.50` is 120050 cents, that `12345-6789` isn't a TIN
+  or that `Payee Name` names a column, is only tested.
 
 **What the agency holds.**
 - Every numbered folder is replayed once, in order from 0001, starting from an agency that holds
@@ -70,8 +81,12 @@ which src/layout.stet gives apart from the code.
 **The new submission.**
 - Its text has each planned record once, and no others. Each payer with a record has a totals line,
   and every totals line has the true count and sums. Every line is 143 printable columns.
-- It has the next number, and the year of the table and of the latest submission. Once the table
-  and the history have been read, it's only refused for another year, or after submission 9999.
+- It has the next number, and the year of the table and of the latest submission.
+- Once the agency accepts all of it, no payer has lost all of its returns, unless that run named the
+  payer. Reading the TINs on the command line is only tested.
+- Once the table and the history have been read, it's refused in just these cases: another year, a
+  payer that's left out and not named, a named payer that has rows, or a change after submission
+  9999. So no value that the agency holds can stop its correction.
 
 **The command.**
 - What's saved was prepared from the table and the folder that were named. It's saved once, under
@@ -88,8 +103,10 @@ stops at an end line. The run stops if it doesn't.
 
 ### Only tested
 - That good tables, submissions and notices are accepted, as the proofs would let a reader refuse
-  them. Also that an earlier submission is refused if it's cut short, doesn't add up or is for
-  another year, and which lines the messages name.
+  them. That includes an earlier submission with values that a table may not have. Also that one is
+  refused if it's cut short, doesn't add up or is for another year, and which lines the messages
+  name.
+- The payers and counts that a refusal lists, and which refusal is reported if there are several.
 - Reading amounts, TINs and names, and reporting a table's bad rows, against plain models.
 - The explanation sheet. The functions that add up its totals are proved, but not what it prints.
   Generated seasons of edits and rejections compare each submission, and every line of each sheet,
@@ -97,7 +114,8 @@ stops at an end line. The run stops if it doesn't.
 - That a submission is saved whole or not at all, leaving earlier ones alone, despite a crash, a
   power cut, a failing disk or a second run.
 
-Nothing checks that a table is complete or is this client's, or that the latest submission that was
-sent hasn't been deleted, hidden or moved out of the folder. So read the sheet before you send.
+Nothing checks that a table has all of a payer's rows, that a new payer is this client's, or that
+the latest submission that was sent hasn't been deleted, hidden or moved out of the folder. So read
+the sheet before you send.
 
-A million payees took about 8 seconds and 1.2 GB of memory.
+A million payees took about 8 seconds and 1.4 GB of memory.
