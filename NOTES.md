@@ -1,24 +1,29 @@
 # Notes
 
 ## Open questions about the spec
-1. **Should other marks of a spreadsheet be refused too?** Only those listed below are. Another
-   error, such as `#CALC!` or the German `#NV`, is filed, and so is an exponent with a decimal
-   comma, such as `1,23457E+11`.
+1. **Should a sheet mention a late rejection that isn't sent again?** Its list "Rejected last time"
+   and the words "Sent in place of the rejected original" still cover just the latest submission.
+   So if 0002 is rejected after 0003 was filed, and the table then drops or renames that payee, no
+   sheet mentions the rejection. The files don't show when a notice came, so the other choice is to
+   repeat such a rejection on every later sheet.
 
 ## Rules that must always hold
-1. Once the agency accepts the new submission, it holds exactly my table's figures, to the cent.
+1. Nothing held back is lost: once every verdict is in, one more submission, if accepted, leaves the
+   agency with exactly my table's figures, to the cent.
 2. A payee that the agency already has right is never filed again.
 3. A rejected record never counts as filed, and a rejected original goes again as an original.
-4. Whichever records the agency rejects, no payee is filed twice under one identity, and nothing is
-   amended or canceled that the agency doesn't hold.
+4. Whichever records the agency rejects, and in whatever order it takes the submissions that are
+   out, no identity is filed twice, and nothing is amended or canceled that it doesn't hold.
 5. Each payer's totals are the sums of that payer's records.
 6. If my files don't show for sure what the agency holds, or my table has a mistake, nothing is
-   written.
+   written. With `--file-ahead`, only the verdicts on waiting records may be unknown.
 7. An earlier submission or notice is never changed, and a new submission appears whole, with its
    explanation, or not at all.
 8. A payer that my table leaves out is never canceled unless I name it on that run.
 9. A table with a damaged cell files nothing.
 10. Whatever was filed before can still be brought to exactly my table's figures.
+11. A waiting record is never sent again, and I'm never told that the agency holds the table's
+    figures while one is waiting.
 
 ## Other rules
 - A rejected amendment or cancellation goes again as what it was, with the table's latest figures.
@@ -30,11 +35,12 @@
 - A return's figures are the amount paid and the tax withheld.
 - The table is the client's whole year. Leaving out some of a payer's rows cancels them, with no
   option.
-- A payer is *left out* if the agency holds a return for it, and the table has no row for it. The
-  run is refused unless `--drop-payer` names each one. Standard error has a line for each that isn't
-  named, in TIN order, with how many returns would be canceled and the option to add.
-- `--drop-payer` counts for one run, so after a rejected cancellation the payer is named again. Its
-  TIN is written as in the table, and a malformed one is a wrong argument.
+- A payer is *left out* if the table has no row for it, and the agency would hold a return for it
+  after accepting every waiting record. The run is refused unless `--drop-payer` names each one.
+  Standard error has a line for each that isn't named, in TIN order, with how many returns would be
+  canceled and the option to add.
+- `--drop-payer` counts for one run, so after a rejected or held-back cancellation the payer is
+  named again. Its TIN is written as in the table, and a malformed one is a wrong argument.
 - Naming a payer that still has rows is refused, even if there's nothing to file. Naming one with
   neither rows nor returns, or naming one twice, has no effect.
 - A dry run refuses the same payers. A bad table, a bad history or another year is reported instead.
@@ -63,3 +69,25 @@
   the run.
 - A history that contradicts itself, such as a second accepted original for one identity, is refused.
 - A second run on the same folder waits for the first.
+
+### Notices in parts, and filing ahead
+- A submission's notices are notice.txt and every notice-N.txt beside it, where N is any digits.
+  They're read in order of number, and a gap is allowed. Other names are ignored.
+- A further notice may repeat a verdict, and the first reason that was given stands. An opposite
+  verdict is refused, naming the later file. One notice still can't have two verdicts on a record.
+- A sent record with no verdict is *waiting*. Without `--file-ahead` it refuses the run, and the
+  message names the earliest such submission, a free name for its notice, and the option.
+- A record for an identity that's waiting in an earlier submission means that a notice was lost.
+  That's always refused, and so is a waiting record that the agency couldn't accept.
+- The needed records are worked out as if every waiting record will be accepted.
+- Two records are *related* if they have the same payee TIN, or the same payer and account. A needed
+  record is *held back* if it's related to a waiting record, or to another that's held back. Naming
+  its payer doesn't release it, and nothing remembers it.
+- While records are waiting, the summary counts them and those held back, and "unchanged" counts the
+  rows with no waiting, held-back or new record. If nothing can be filed, the run says "Nothing to
+  file yet", writes nothing and exits with 0.
+- While records are waiting, each payer's table has the rows "Waiting" and "Held back", as net
+  effects, and the sheet ends with the waiting submissions and the held-back records. A held-back
+  cancellation shows the figures that it would remove once the waiting records are accepted.
+- If an identity's latest record was rejected, in any submission, the sheet gives the reason with
+  its next record, whether that's sent or held back.
