@@ -1,29 +1,48 @@
 // What the agency holds, worked out from the submissions and its notices.
-import ./corrections
-import ./notice { Rejections }
+import ./corrections { Conflict }
+import ./notice { Verdicts }
 import ./records { Change, Changes, Identity, Returns }
-import ./submission { Header, Submission }
+import ./submission { Header, Number, Submission }
 
 pub data Rejected { change: Change, reason: Text }
 
+// A record that was sent in this submission, and has no verdict yet.
+pub data Waiting { change: Change, sent_in: Number }
+
 pub data Agency {
-  held: Returns = Map(),
-  latest: Header? = none,                     // the last submission that was answered
+  held: Returns = Map(),                      // by the accepted records alone
+  latest: Header? = none,                     // the last submission that was sent
   rejected: Map<Identity, Rejected> = Map(),  // from that submission
+  waiting: Map<Identity, Waiting> = Map(),    // from any submission
 }
 
-// Returns the agency as it is once it has answered one more submission.
-pub fn Agency.answering(take self, sent: Submission, rejections: Rejections) -> Agency {
-  // An accepted record takes effect, and a rejected one has none.
+// A record was sent for an identity that's waiting in an earlier submission. That's never done, so
+// the earlier verdict has been lost.
+pub data LostNotice { identity: Identity, sent_in: Number }
+
+// Returns the agency as it is once it has one more submission, and has given these verdicts on it.
+pub fn Agency.answering(take self, sent: Submission, verdicts: Verdicts) -> Agency {
+  // An accepted record takes effect, and a rejected or waiting one has none.
   claim if succeeds {
     every identity: Identity {
       before = (old @held).get(identity)
       result.held.get(identity)
-        == if rejections.has(identity) {
-          before
-        } else {
+        == if verdicts.get(identity) is some(:accepted) {
           corrections.after(before, sent.changes.get(identity))
+        } else {
+          before
         }
+    }
+  }
+
+  // A record with no verdict is waiting, and so is each one that was waiting already.
+  claim if succeeds {
+    every identity: Identity {
+      if sent.changes.get(identity) is some(change) and not verdicts.has(identity) {
+        result.waiting.get(identity) == Waiting { change, sent_in: sent.header.number }
+      } else {
+        result.waiting.get(identity) == (old @waiting).get(identity)
+      }
     }
   }
 
@@ -31,25 +50,43 @@ pub fn Agency.answering(take self, sent: Submission, rejections: Rejections) -> 
   claim if succeeds { result.latest == sent.header }
   claim if succeeds {
     every identity: Identity {
-      result.rejected.get(identity)?.change
-          == (if rejections.has(identity) { sent.changes.get(identity) } else { none })
-        and (not result.rejected.has(identity)
-          or result.rejected[identity].reason == rejections[identity])
+      if sent.changes.get(identity) is some(change)
+          and verdicts.get(identity) is some(:rejected(reason)) {
+        result.rejected.get(identity) == Rejected { change, reason }
+      } else {
+        not result.rejected.has(identity)
+      }
     }
   }
 
-  // It only fails if the agency is said to have accepted a record that it couldn't have.
+  // It only fails if a notice was lost, or if the agency couldn't accept a record that it hasn't
+  // rejected.
   claim succeeds == every identity, change in sent.changes {
-    rejections.has(identity) or corrections.can_accept(old @held, identity, change)
+    not (old @waiting).has(identity)
+      and (verdicts.get(identity) is some(:rejected(_))
+        or corrections.can_accept(old @held, identity, change))
   }
 
-  accepted = sent.changes.filter((identity, _) => not rejections.has(identity))
-  var rejected = Map<Identity, Rejected>()
+  for identity, _ in sent.changes {
+    if @waiting.get(identity) is some(earlier) {
+      fail LostNotice { identity, sent_in: earlier.sent_in }
+    }
+  }
+
+  var accepted = Map<Identity, Change>(), rejected = Map<Identity, Rejected>()
+  var waiting = take @waiting
   for identity, change in sent.changes {
-    if rejections.get(identity) is some(reason) { rejected[identity] = Rejected { change, reason } }
+    match verdicts.get(identity) {
+      some(:accepted) => accepted[identity] = change
+      some(:rejected(reason)) => rejected[identity] = Rejected { change, reason }
+      none => {
+        if not corrections.can_accept(@held, identity, change) { fail Conflict { identity } }
+        waiting[identity] = Waiting { change, sent_in: sent.header.number }
+      }
+    }
   }
 
-  Agency { held: corrections.apply(take @held, accepted), latest: sent.header, rejected }
+  Agency { held: corrections.apply(take @held, accepted), latest: sent.header, rejected, waiting }
 }
 
 // Whichever records of a plan the agency rejects, it can accept the rest, and the next plan for the
@@ -58,13 +95,14 @@ pub proof fn only_rejected_records_are_resent(
   agency: Agency,
   wanted: Returns,
   sent: Submission,
-  rejections: Rejections,
+  verdicts: Verdicts,
   identity: Identity,
 ) {
   require sent.changes == corrections.plan(agency.held, wanted)
+  require agency.waiting.is_empty(), every answered, _ in sent.changes { verdicts.has(answered) }
 
-  claim corrections.plan(agency.answering(sent, rejections).held, wanted).get(identity)
-    == if rejections.has(identity) { sent.changes.get(identity) } else { none }
+  claim corrections.plan(agency.answering(sent, verdicts).held, wanted).get(identity)
+    == if verdicts.get(identity) is some(:rejected(_)) { sent.changes.get(identity) } else { none }
 }
 
 // A rejected original is sent again as an original, even if its figures have changed since.
@@ -73,14 +111,14 @@ pub proof fn rejected_original_is_resent_as_original(
   wanted_then: Returns,
   wanted_now: Returns,
   sent: Submission,
-  rejections: Rejections,
+  verdicts: Verdicts,
   identity: Identity,
 ) {
-  require sent.changes == corrections.plan(agency.held, wanted_then)
-  require sent.changes.get(identity) is some(:original(_)), rejections.has(identity)
-  require wanted_now.has(identity)
+  require sent.changes == corrections.plan(agency.held, wanted_then), agency.waiting.is_empty()
+  require sent.changes.get(identity) is some(:original(_))
+  require verdicts.get(identity) is some(:rejected(_)), wanted_now.has(identity)
 
-  claim corrections.plan(agency.answering(sent, rejections).held, wanted_now).get(identity)
+  claim corrections.plan(agency.answering(sent, verdicts).held, wanted_now).get(identity)
       is some(:original(figures))
     and figures == wanted_now[identity]
 }

@@ -4,9 +4,10 @@ import file_details
 import file_trees
 import io
 import system
-import ./agency { Agency }
+import ./agency { Agency, LostNotice }
+import ./corrections { Conflict }
 import ./filing { Filing }
-import ./notice
+import ./notice { Verdicts }
 import ./records { Mistake }
 import ./submission
 
@@ -77,7 +78,10 @@ spec fn is_replayed_so_far(agency: Agency) -> Bool {
   if replay called {
     last replay returned latest and identical(latest, agency)
   } else {
-    agency.held.is_empty() and agency.latest is none and agency.rejected.is_empty()
+    agency.held.is_empty()
+      and agency.latest is none
+      and agency.rejected.is_empty()
+      and agency.waiting.is_empty()
   }
 }
 
@@ -121,10 +125,10 @@ fn replay(take agency: Agency, folder: Path, number: Int) -> Agency {
       and io.read_text(file_of(folder, number, submission_file)) returned text
   }
 
-  claim before Agency.answering(_, sent, rejections) {
-    last notice.parse(text, answered) returned parsed
-      and identical((answered, parsed), (sent, rejections))
-      and io.read_text(file_of(folder, number, notice_file)) returned text
+  claim before Agency.answering(_, sent, verdicts) {
+    last read_verdicts(from, answered) returned given
+      and from == folder
+      and identical((answered, given), (sent, verdicts))
   }
 
   claim if succeeds {
@@ -144,18 +148,38 @@ fn replay(take agency: Agency, folder: Path, number: Int) -> Agency {
     fail BadHistory { message: "{sent_path}: this is {sent.header}, but it follows {latest}" }
   }
 
-  notice_path = file_of(folder, number, notice_file)
-  notice_text = io.read_text(notice_path) catch io.Error { reason: :missing, .. } {
+  verdicts = read_verdicts(folder, sent)
+  agency.answering(sent, verdicts) catch e {
     fail BadHistory {
-      message: "{sent.header} is waiting for its notice; save that as {notice_path}",
+      message: match e {
+        LostNotice(lost) => "{place_of(folder, lost.sent_in)}: a notice was lost, since "
+          + "{lost.identity} has no verdict there but was filed again; "
+          + "nothing can be filed without it, even with --file-ahead"
+        Conflict(conflict) => {
+          is_answered = verdicts.has(conflict.identity)
+          path = if is_answered { file_of(folder, number, notice_file) } else { sent_path }
+          "{path}: the earlier filings rule out accepting the record for {conflict.identity}"
+        }
+      },
     }
   }
+}
 
-  rejections = notice.parse(notice_text, sent) catch mistake { fail bad_line(notice_path, mistake) }
-  agency.answering(sent, rejections) catch conflict {
-    fail BadHistory {
-      message: "{notice_path}: the earlier filings rule out accepting the record for {conflict.identity}",
-    }
+fn read_verdicts(folder: Path, sent: submission.Submission) -> Verdicts {
+  path = file_of(folder, sent.header.number, notice_file)
+  text = io.read_text(path) catch io.Error { reason: :missing, .. } { return Map() }
+  notice.parse(text, sent) catch mistake { fail bad_line(path, mistake) }
+}
+
+// Fails if any record is waiting, and names the earliest submission that has one.
+pub fn refuse_waiting(folder: Path, agency: Agency) {
+  claim succeeds == agency.waiting.is_empty()
+
+  number = agency.waiting.map((_, waiting) => waiting.sent_in).min() else return
+  latest = agency.latest else panic("a waiting record was sent")
+  fail BadHistory {
+    message: "{submission.Header { ..latest, number }} is waiting for its notice; "
+      + "save that as {file_of(folder, number, notice_file)}",
   }
 }
 

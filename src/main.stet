@@ -113,6 +113,7 @@ fn run(options: Options) {
   if options.dry_run {
     is_new = options.first and not io.exists(folder)
     agency = if is_new { Agency {} } else { filings_folder.load(folder, options.first) }
+    filings_folder.refuse_waiting(folder, agency)
     preview(agency, client, dropped)
     return
   }
@@ -125,6 +126,7 @@ fn run(options: Options) {
 
   _lock = io.lock("{folder}/")
   agency = filings_folder.load(folder, options.first)
+  filings_folder.refuse_waiting(folder, agency)
   next = filing.prepare(agency, client, dropped) else {
     Console.print(nothing_to_file)
     return

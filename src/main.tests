@@ -110,6 +110,18 @@ test "nothing more is filed until the notice arrives" with scenarios {
   })
 }
 
+test "a submission that was corrected, but has lost its notice, is named" with scenarios {
+  with_history(() => {
+    expect refile().exit_code == 0
+    answer("0002")
+    scenarios.main_host().edit_disk(disk => _ = disk.files.swap_remove("acme/0001/notice.txt"))
+    expect refused_with("acme table.csv")
+      == "refile: acme/0001: a notice was lost, since "
+        + "BOB RAY (TIN 200000002, account B2, payer 110000001) has no verdict there but was filed "
+        + "again; nothing can be filed without it, even with --file-ahead\n"
+  })
+}
+
 fn out_of_place(place: Str, folder: Str) -> Text {
   "{place}/submission.txt is out of place: its folder was moved, renamed or copied, "
     + "or {folder} is the wrong folder"

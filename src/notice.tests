@@ -18,22 +18,23 @@ fn mistake_in(lines: [Text]) -> Text {
   "no mistake"
 }
 
-test "a notice gives the rejected records and their reasons, in any order" {
+fn verdicts_with(reason: Str) -> Verdicts {
+  Map.of_pairs([(ann(), Verdict.accepted), (bob(), Verdict.rejected(reason))])
+}
+
+test "a notice gives its verdicts and their reasons, in any order" {
   var lines = sample_lines()
   if each(false, true) { lines.swap(1, 2) }
-  rejections: Rejections = Map.of_pairs([(bob(), "NO MATCH")])
-  expect parse(lines.join("\n"), sent()) == rejections
+  expect parse(lines.join("\n"), sent()) == verdicts_with("NO MATCH")
 }
 
 test "a rejection needs no reason" {
-  rejections: Rejections = Map.of_pairs([(bob(), "")])
-  expect parse(sample_lines().join("\n").replace("NO MATCH", ""), sent()) == rejections
+  expect parse(sample_lines().join("\n").replace("NO MATCH", ""), sent()) == verdicts_with("")
 }
 
-test "every record needs exactly one verdict" {
+test "a notice may leave a record out, but can't answer one twice" {
   lines = sample_lines()
-  expect mistake_in(lines[..2])
-    == "2: the notice ends with no verdict on BOB RAY (TIN 200000002, account B2, payer 110000001)"
+  expect parse(lines[..2].join("\n"), sent()) == Map.of_pairs([(ann(), Verdict.accepted)])
   expect mistake_in(lines + [lines[1]]) == "4: this record has a verdict already"
 }
 
@@ -54,9 +55,19 @@ test "a notice for something else is refused" {
   expect mistake_after(3, "RC", "AC") == "3: an accepted record can't have a reason for rejection"
 }
 
-test "a notice that's cut short anywhere before its last reason is refused" {
-  notice = sample_lines().join("\n").trim_suffix("NO MATCH")
-  for size in 0..notice.size { expect parse(notice[..size], sent()) fails Mistake { .. } }
+test "a notice that's cut short is refused, or answers just the records that it quotes whole" {
+  lines = sample_lines()
+  notice = lines.join("\n").trim_suffix("NO MATCH")
+  ann_ends = lines[0].size + 1 + lines[1].size
+  for size in 0..notice.size {
+    if "N20260003".size <= size <= lines[0].size + 1 {
+      expect parse(notice[..size], sent()).is_empty()
+    } else if ann_ends <= size <= ann_ends + 1 {
+      expect parse(notice[..size], sent()) == Map.of_pairs([(ann(), Verdict.accepted)])
+    } else {
+      expect parse(notice[..size], sent()) fails Mistake { .. }
+    }
+  }
 }
 
 test "a record can't be both accepted and rejected" {
