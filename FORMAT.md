@@ -36,8 +36,9 @@ Columns 2-119 of a record are its *identity*, and a submission has at most one r
 - A **canceled** record removes one that it holds. Its amounts are zeros.
 
 ## A notice
-The agency answers each submission with a header, and then one verdict for each record, in any
-order. A rejected record changes nothing at the agency.
+The agency answers each submission with one or more notices. Each has a header, and then verdicts on
+some or all of the records, in any order, with at most one for each. A rejected record changes
+nothing at the agency.
 
 | Line | Columns | Field |
 |-|-|-|
@@ -47,3 +48,9 @@ order. A rejected record changes nothing at the agency.
 | Verdict | 1 | `A` accepted or `R` rejected |
 | | 2-144 | the record, exactly as it was sent |
 | | 145 on | the reason for a rejection, if the agency gives one |
+
+The first notice is saved as `notice.txt`, and further ones beside it as `notice-2.txt`,
+`notice-3.txt` and so on. A further notice may repeat a verdict, but can't give the opposite one.
+
+A record that has no verdict in any of them is *waiting*. Submissions may be answered in any order,
+and no later one has a record for an identity that's waiting.

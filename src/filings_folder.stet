@@ -1,5 +1,5 @@
 // The folder that keeps one client's filings for one tax year. Each submission has a numbered
-// folder in it, which also holds its explanation and, once the agency answers, its notice.
+// folder in it, which also holds its explanation and, once the agency answers, its notices.
 import file_details
 import file_trees
 import io
@@ -20,9 +20,10 @@ const notice_file = "notice.txt"
 
 pub fn place_of(folder: Path, number: Int) -> Path { "{folder}/{number.zero_pad(4)}" }
 
-fn file_of(folder: Path, number: Int, name: Str) -> Path { "{place_of(folder, number)}/{name}" }
+fn file_in(place: Path, name: Str) -> Path { "{place}/{name}" }
+fn file_of(folder: Path, number: Int, name: Str) -> Path { file_in(place_of(folder, number), name) }
 
-// Works out what the agency holds, from every submission and its notice. An empty history
+// Works out what the agency holds, from every submission and its notices. An empty history
 // has to be asked for, because naming the wrong folder would otherwise file every payee again.
 pub fn load(folder: Path, is_first: Bool) -> Agency {
   // The submissions are replayed from 0001 on, once each, and each starts where the last one ended.
@@ -116,7 +117,7 @@ fn refuse_out_of_place(folder: Path, place: Path, level: Level) {
 }
 
 fn replay(take agency: Agency, folder: Path, number: Int) -> Agency {
-  // The submission is the one in this numbered folder, and the verdicts are those of its notice.
+  // The submission is the one in this numbered folder, and the verdicts are those of its notices.
   claim before Agency.answering(earlier, sent, _) {
     identical(earlier, old agency)
       and sent.header.number == number
@@ -126,8 +127,9 @@ fn replay(take agency: Agency, folder: Path, number: Int) -> Agency {
   }
 
   claim before Agency.answering(_, sent, verdicts) {
-    last read_verdicts(from, answered) returned given
-      and from == folder
+    last read_verdicts(place, names, answered) returned given
+      and place == place_of(folder, number)
+      and notice_names(place) returned names
       and identical((answered, given), (sent, verdicts))
   }
 
@@ -148,7 +150,9 @@ fn replay(take agency: Agency, folder: Path, number: Int) -> Agency {
     fail BadHistory { message: "{sent_path}: this is {sent.header}, but it follows {latest}" }
   }
 
-  verdicts = read_verdicts(folder, sent)
+  place = place_of(folder, number)
+  notices = notice_names(place)
+  verdicts = read_verdicts(place, notices, sent)
   agency.answering(sent, verdicts) catch e {
     fail BadHistory {
       message: match e {
@@ -156,8 +160,8 @@ fn replay(take agency: Agency, folder: Path, number: Int) -> Agency {
           + "{lost.identity} has no verdict there but was filed again; "
           + "nothing can be filed without it, even with --file-ahead"
         Conflict(conflict) => {
-          is_answered = verdicts.has(conflict.identity)
-          path = if is_answered { file_of(folder, number, notice_file) } else { sent_path }
+          is_one_notice = notices.size == 1 and verdicts.has(conflict.identity)
+          path = if is_one_notice { file_of(folder, number, notices[0]) } else { sent_path }
           "{path}: the earlier filings rule out accepting the record for {conflict.identity}"
         }
       },
@@ -165,10 +169,45 @@ fn replay(take agency: Agency, folder: Path, number: Int) -> Agency {
   }
 }
 
-fn read_verdicts(folder: Path, sent: submission.Submission) -> Verdicts {
-  path = file_of(folder, sent.header.number, notice_file)
-  text = io.read_text(path) catch io.Error { reason: :missing, .. } { return Map() }
-  notice.parse(text, sent) catch mistake { fail bad_line(path, mistake) }
+// Returns the names of a submission's notices, in order of number. A gap is allowed, since it only
+// leaves some records waiting.
+fn notice_names(place: Path) -> List<Text> {
+  claim if succeeds {
+    any io.list_names(listed) returned names {
+      listed == place and every name in names { result.has(name) or not is_further_notice(name) }
+    }
+  }
+
+  claim if succeeds {
+    result.has(notice_file) or io.exists(file_in(place, notice_file)) returned false
+  }
+
+  further = io.list_names(place).filter(name => is_further_notice(name))
+  in_order = further.sorted_by(name => name.size)
+  if io.exists(file_in(place, notice_file)) { [notice_file] + in_order } else { in_order }
+}
+
+fn is_further_notice(name: Str) -> Bool {
+  number = name.strip_prefix("notice-")?.strip_suffix(".txt") else return false
+  not number.is_empty() and is_numbered(number)
+}
+
+fn read_verdicts(place: Path, names: [Text], sent: submission.Submission) -> Verdicts {
+  var verdicts: Verdicts = Map()
+  for name in names {
+    path = file_in(place, name)
+    further = notice.parse(io.read_text(path), sent) catch Mistake(mistake) {
+      fail bad_line(path, mistake)
+    }
+
+    verdicts = notice.combine(verdicts, further) catch opposite {
+      fail BadHistory {
+        message: "{path}: an earlier notice has the opposite verdict on {opposite.identity}",
+      }
+    }
+  }
+
+  verdicts
 }
 
 // Fails if any record is waiting, and names the earliest submission that has one.
@@ -179,8 +218,20 @@ pub fn refuse_waiting(folder: Path, agency: Agency) {
   latest = agency.latest else panic("a waiting record was sent")
   fail BadHistory {
     message: "{submission.Header { ..latest, number }} is waiting for its notice; "
-      + "save that as {file_of(folder, number, notice_file)}",
+      + "save that as {file_of(folder, number, free_notice_name(place_of(folder, number)))}",
   }
+}
+
+// Saving a notice over an earlier one would lose that one's verdicts.
+fn free_notice_name(place: Path) -> Text {
+  taken = Set.of(notice_names(place))
+  var name: Text = notice_file, number = 1
+  while taken.has(name) {
+    number += 1
+    name = "notice-{number}.txt"
+  }
+
+  name
 }
 
 fn bad_line(path: Path, mistake: Mistake) -> BadHistory {

@@ -55,6 +55,18 @@ test "a link to other papers, or back to the folder, does no harm" {
   expect load("acme", is_first: false).held == paying_ann(1)
 }
 
+test "notices are read in order of number, despite gaps, and other names are ignored" {
+  io.make_folders("acme/0001")
+  notices: List<Text> = ["notice.txt", "notice-2.txt", "notice-9.txt", "notice-10.txt"]
+  others: List<Text> = ["notice-.txt", "notice-2.txt.bak", "notice-b.txt", "old-notice-2.txt"]
+  for name in notices + others { io.save("acme/0001/{name}", "") }
+  expect notice_names("acme/0001") == notices
+  expect free_notice_name("acme/0001") == "notice-3.txt"
+
+  io.remove("acme/0001/notice.txt")
+  expect notice_names("acme/0001") == notices[1..]
+}
+
 test "a submission never replaces the one that has its number" {
   file_amounts(1)
   sent = io.read_text("acme/0001/submission.txt")

@@ -110,6 +110,39 @@ test "nothing more is filed until the notice arrives" with scenarios {
   })
 }
 
+// Saves a notice for the first submission, with one verdict, such as "A", on the named payee.
+fn answer_part(file: Str, name: Str, verdict: Str) {
+  lines = contents("acme/0001/submission.txt").lines().filter(line => line.contains(name)).join("")
+  write_file("acme/0001/{file}", "N20260001\n{verdict[..1]}{lines}{verdict[1..]}\n")
+}
+
+test "a submission may be answered in parts, which may repeat a verdict" with scenarios {
+  with_tool(() => {
+    expect file_first().exit_code == 0
+    answer_part("notice.txt", "ANN", "A")
+    answer_part("notice-2.txt", "ANN", "A")
+    expect refused_with("acme table.csv").contains("save that as acme/0001/notice-3.txt")
+
+    answer_part("notice-3.txt", "BOB", "RNO MATCH")
+    expect refile().stdout
+      == "Wrote acme/0002: 1 original, 0 amended, 0 canceled; 1 unchanged and left out\n"
+    expect contents("acme/0002/explanation.txt").contains("rejected the original (NO MATCH)")
+  })
+}
+
+test "a further notice is read even if it isn't needed, and has to be sound" with scenarios {
+  with_history(() => {
+    answer_part("notice-2.txt", "BOB", "R")
+    expect refused_with("acme table.csv")
+      == "refile: acme/0001/notice-2.txt: an earlier notice "
+        + "has the opposite verdict on BOB RAY (TIN 200000002, account B2, payer 110000001)\n"
+
+    answer_part("notice-2.txt", "BOB", "?")
+    expect refused_with("acme table.csv")
+      == "refile: acme/0001/notice-2.txt:2: a verdict has to begin with A or R\n"
+  })
+}
+
 test "a submission that was corrected, but has lost its notice, is named" with scenarios {
   with_history(() => {
     expect refile().exit_code == 0

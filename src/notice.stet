@@ -88,3 +88,41 @@ pub fn parse(text: Str, sent: Submission) -> Verdicts {
 spec fn letter_of(verdict: Verdict) -> [u8] {
   if verdict is :accepted { "A" } else { "R" }
 }
+
+// One notice accepts the record for this identity, and another rejects it.
+pub data Contradiction { identity: Identity }
+
+// Adds a further notice's verdicts to those given so far. The first reason for a rejection stands.
+pub fn combine(take given: Verdicts, take further: Verdicts) -> Verdicts {
+  claim succeeds == every identity, verdict in old further {
+    (old given).get(identity) is none or agrees(old given, identity, verdict)
+  }
+
+  // No verdict is lost, and none is made up.
+  claim if succeeds {
+    includes(result, old given) and includes(result, old further)
+  }
+
+  claim if succeeds {
+    every identity, verdict in result {
+      (old given).get(identity) == verdict or (old further).get(identity) == verdict
+    }
+  }
+
+  if given.is_empty() { return further }
+  for identity, verdict in further {
+    edit earlier = given.get_or_insert(identity, verdict)
+    if (earlier is :accepted) != (verdict is :accepted) { fail Contradiction { identity } }
+    if earlier is :rejected("") { earlier = copy verdict }
+  }
+
+  given
+}
+
+spec fn agrees(verdicts: Verdicts, identity: Identity, verdict: Verdict) -> Bool {
+  verdicts.get(identity) is some(own) and (own is :accepted) == (verdict is :accepted)
+}
+
+pub spec fn includes(all: Verdicts, part: Verdicts) -> Bool {
+  every identity, verdict in part { agrees(all, identity, verdict) }
+}

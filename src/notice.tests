@@ -75,3 +75,16 @@ test "a record can't be both accepted and rejected" {
   reversed = each("R{lines[1][1..]}", "A{lines[2][1..144]}")
   expect mistake_in(lines + [reversed]) == "4: this record has a verdict already"
 }
+
+test "a further notice may repeat a verdict, and the first reason that's given stands" {
+  only_ann = Map.of_pairs([(ann(), Verdict.accepted)])
+  expect combine(only_ann, verdicts_with("LATE")) == verdicts_with("LATE")
+  expect combine(verdicts_with("FIRST"), only_ann) == verdicts_with("FIRST")
+  expect combine(verdicts_with("FIRST"), verdicts_with(each("", "LATE"))) == verdicts_with("FIRST")
+  expect combine(verdicts_with(""), verdicts_with("LATE")) == verdicts_with("LATE")
+}
+
+test "a further notice can't give the opposite verdict" {
+  opposite = each((ann(), Verdict.rejected("")), (bob(), Verdict.accepted))
+  expect combine(verdicts_with(""), Map.of_pairs([opposite])) fails Contradiction { .. }
+}
