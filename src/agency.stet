@@ -4,7 +4,7 @@ import ./notice { Verdicts }
 import ./records { Change, Changes, Identity, Returns }
 import ./submission { Header, Number, Submission }
 
-pub data Rejected { change: Change, reason: Text }
+pub data Rejected { change: Change, reason: Text, sent_in: Number }
 
 // A record that was sent in this submission, and has no verdict yet.
 pub data Waiting { change: Change, sent_in: Number }
@@ -12,7 +12,7 @@ pub data Waiting { change: Change, sent_in: Number }
 pub data Agency {
   held: Returns = Map(),                      // by the accepted records alone
   latest: Header? = none,                     // the last submission that was sent
-  rejected: Map<Identity, Rejected> = Map(),  // from that submission
+  rejected: Map<Identity, Rejected> = Map(),  // each one that's the latest for its identity
   waiting: Map<Identity, Waiting> = Map(),    // from any submission
 }
 
@@ -50,9 +50,11 @@ pub fn Agency.answering(take self, sent: Submission, verdicts: Verdicts) -> Agen
   claim if succeeds { result.latest == sent.header }
   claim if succeeds {
     every identity: Identity {
-      if sent.changes.get(identity) is some(change)
-          and verdicts.get(identity) is some(:rejected(reason)) {
-        result.rejected.get(identity) == Rejected { change, reason }
+      if not sent.changes.has(identity) {
+        result.rejected.get(identity) == (old @rejected).get(identity)
+      } else if verdicts.get(identity) is some(:rejected(reason)) {
+        result.rejected.get(identity)
+          == Rejected { change: sent.changes[identity], reason, sent_in: sent.header.number }
       } else {
         not result.rejected.has(identity)
       }
@@ -67,21 +69,25 @@ pub fn Agency.answering(take self, sent: Submission, verdicts: Verdicts) -> Agen
         or corrections.can_accept(old @held, identity, change))
   }
 
+  var rejected = take @rejected, waiting = take @waiting
   for identity, _ in sent.changes {
-    if @waiting.get(identity) is some(earlier) {
+    if waiting.get(identity) is some(earlier) {
       fail LostNotice { identity, sent_in: earlier.sent_in }
     }
+
+    // A removal reorders the map, so these come first, to keep the new rejections in order.
+    rejected.swap_remove(identity)
   }
 
-  var accepted = Map<Identity, Change>(), rejected = Map<Identity, Rejected>()
-  var waiting = take @waiting
+  sent_in = sent.header.number
+  var accepted = Map<Identity, Change>()
   for identity, change in sent.changes {
     match verdicts.get(identity) {
       some(:accepted) => accepted[identity] = change
-      some(:rejected(reason)) => rejected[identity] = Rejected { change, reason }
+      some(:rejected(reason)) => rejected[identity] = Rejected { change, reason, sent_in }
       none => {
         if not corrections.can_accept(@held, identity, change) { fail Conflict { identity } }
-        waiting[identity] = Waiting { change, sent_in: sent.header.number }
+        waiting[identity] = Waiting { change, sent_in }
       }
     }
   }

@@ -12,7 +12,8 @@ fn after_filing(agency: Agency, wanted: Returns, rejected: [Identity] = []) -> A
 test "a rejected original is sent again as an original, with its latest figures" {
   first: Returns = Map.of_pairs([(ann(), figures(100)), (bob(), figures(200))])
   agency = after_filing(Agency {}, first, rejected: [bob()])
-  expect agency.rejected[bob()] == Rejected { change: :original(figures(200)), reason: "NO MATCH" }
+  expect agency.rejected[bob()]
+    == Rejected { change: :original(figures(200)), reason: "NO MATCH", sent_in: 1 }
 
   second: Returns = Map.of_pairs([(ann(), figures(100)), (bob(), figures(250))])
   expect corrections.plan(agency.held, second)

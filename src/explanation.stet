@@ -1,6 +1,6 @@
 // The sheet that tells the accountant why each record is in a submission.
 import unicode
-import ./agency { Agency }
+import ./agency { Agency, Rejected }
 import ./records { Account, Change, Changes, Figures, Identity, Record, Returns, Tin }
 import ./submission { Submission }
 import ./totals { Entry, Totals }
@@ -27,7 +27,9 @@ pub fn write(agency: Agency, wanted: Returns, next: Submission) -> Text {
     wanted: by_account(wanted.keys()),
     canceled: by_account(next.changes.filter((_, change) => change is :canceled).keys()),
     rejected_originals: by_account(
-      agency.rejected.filter((_, rejected) => rejected.change is :original(_)).keys()
+      agency.rejected
+        .filter((_, rejected) => rejected.change is :original(_) and is_recent(agency, rejected))
+        .keys()
     ),
   }
 
@@ -95,7 +97,9 @@ fn Context.explain(self, record: Record) -> Text {
 
   var text = "  {kind(record.change)}: {payee(identity)}\n"
   for line in lines { text.add("    {line}\n") }
-  if @agency.rejected.get(identity) is some(rejected) { text.add("    {rejection(rejected)}\n") }
+  if @agency.rejected.get(identity) is some(rejected) {
+    text.add("    {rejection(@agency, rejected)}\n")
+  }
 
   text
 }
@@ -133,20 +137,33 @@ fn movement(before: Int, after: Int) -> Text {
   "goes from {dollars(before)} to {dollars(after)}, {direction} {dollars((after - before).abs())}"
 }
 
-// Accounts for the rejections that the submission doesn't answer.
+// Accounts for the last submission's rejections that this one doesn't answer. Older ones aren't
+// listed, as they'd then be on every sheet.
 fn not_resent(agency: Agency, changes: Changes) -> Text {
   var text = ""
   for identity, rejected in agency.rejected {
-    if not changes.has(identity) { text.add("  {identity}\n    {rejection(rejected)}\n") }
+    if is_recent(agency, rejected) and not changes.has(identity) {
+      text.add("  {identity}\n    {rejection(agency, rejected)}\n")
+    }
   }
 
   if text.is_empty() { return "" }
   "\nRejected last time, and not sent again because the table has changed\n{text}"
 }
 
-fn rejection(rejected: agency.Rejected) -> Text {
+fn is_recent(agency: Agency, rejected: Rejected) -> Bool {
+  agency.latest?.number == rejected.sent_in
+}
+
+fn rejection(agency: Agency, rejected: Rejected) -> Text {
+  notice = if is_recent(agency, rejected) {
+    "last notice"
+  } else {
+    "notice for submission {rejected.sent_in.zero_pad(4)}"
+  }
+
   reason = if rejected.reason.is_empty() { "no reason given" } else { rejected.reason }
-  "The last notice rejected the {kind(rejected.change).lower_ascii()} ({reason})."
+  "The {notice} rejected the {kind(rejected.change).lower_ascii()} ({reason})."
 }
 
 table kind(change: Change) -> Str {

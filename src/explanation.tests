@@ -1,11 +1,11 @@
-import ./agency { Rejected }
 import ./corrections
 import ./samples { ann, ann_married, bob, cy, figures }
 import ./submission { Header }
 
 fn sheet(agency: Agency, wanted: Returns) -> Text {
   changes = corrections.plan(agency.held, wanted)
-  write(agency, wanted, Submission { header: Header { year: 2026, number: 2 }, changes })
+  number = (agency.latest?.number else 1) + 1
+  write(agency, wanted, Submission { header: Header { year: 2026, number }, changes })
 }
 
 test "the sheet gives each payer's totals, and the reason for each record" {
@@ -60,12 +60,12 @@ test "the sheet gives each payer's totals, and the reason for each record" {
 
 test "every rejection is accounted for" {
   rejected = Map.of_pairs([
-    (ann(), Rejected { change: :original(figures(100)), reason: "NO MATCH" }),
-    (bob(), Rejected { change: :original(figures(200)), reason: "" }),
+    (ann(), Rejected { change: :original(figures(100)), reason: "NO MATCH", sent_in: 1 }),
+    (bob(), Rejected { change: :original(figures(200)), reason: "", sent_in: 1 }),
   ])
   wanted: Returns =
     Map.of_pairs([(ann_married(), figures(100)), (bob(), figures(200)), (cy(), figures(300))])
-  text = sheet(Agency { rejected }, wanted)
+  text = sheet(Agency { rejected, latest: Header { year: 2026, number: 1 } }, wanted)
   expect text.contains("""
       Original: ANN MOSS, TIN 200000001, account A1
         Sent in place of the rejected original for ANN LEE, TIN 200000001.
@@ -84,6 +84,21 @@ test "every rejection is accounted for" {
     Rejected last time, and not sent again because the table has changed
       ANN LEE (TIN 200000001, account A1, payer 110000001)
         The last notice rejected the original (NO MATCH).
+
+    """)
+}
+
+test "an older rejection is given with its resent record, but isn't listed again" {
+  rejected = Map.of_pairs([
+    (ann(), Rejected { change: :original(figures(100)), reason: "NO MATCH", sent_in: 1 }),
+    (bob(), Rejected { change: :original(figures(200)), reason: "BAD NAME", sent_in: 1 }),
+  ])
+  agency = Agency { rejected, latest: Header { year: 2026, number: 2 } }
+  expect sheet(agency, Map.of_pairs([(bob(), figures(200))])).ends_with("""
+      Original: BOB RAY, TIN 200000002, account B2
+        Sent again as an original.
+        Files 2.00 paid and 0.00 withheld.
+        The notice for submission 0001 rejected the original (BAD NAME).
 
     """)
 }

@@ -2,7 +2,7 @@
 import server/scenarios { CommandResult, check_all_or_nothing, check_concurrent, run_command }
 import server/scenarios { read_file, write_file }
 import ./samples { notice_for, table_of }
-import ./sheet_model { Facts }
+import ./sheet_model { Facts, Rejection }
 
 const ann_row = "2026,110000001,A1,200000001,Ann Lee,1000.00,0"
 const bob_row = "2026,110000001,B2,200000002,Bob Ray,2500.00,100.00"
@@ -563,7 +563,7 @@ fn name_left_out_payers(held: Map<Text, Text>, wanted: Map<Text, Text>, command:
 
 fn play(season: [Round]) {
   var rows = Map<Slot, Row>(), held = Map<Text, Text>(), filed = 0
-  var rejected = List<(Text, Text)>(), saved = Map<Text, Text>()
+  var rejected = List<Rejection>(), saved = Map<Text, Text>()
   for round in season {
     for (slot, edited) in round.edits {
       if edited is some(row) { rows[slot] = row } else { _ = rows.swap_remove(slot) }
@@ -588,14 +588,14 @@ fn play(season: [Round]) {
     expect outcome.stdout == "Wrote {place}: {facts.summary()}\n"
 
     var all_accepted = copy held, notice = "N{sent[1..9]}\n"
-    rejected.clear()
     for at, record in sent_records {
       identity = record[1..119]
       expect held.get(identity) != wanted.get(identity)
       model_accept(edit all_accepted, record)
+      rejected.retain(earlier => earlier.record[1..119] != identity)
       if ((round.rejected >> (at % 8)) & 1) == 1 {
         reason = if at % 3 == 2 { "" } else { "REASON {filed}-{at}" }
-        rejected.push((record, reason))
+        rejected.push(Rejection { record, reason, number: filed })
         notice.add("R{record}{reason}\n")
       } else {
         model_accept(edit held, record)

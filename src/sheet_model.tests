@@ -1,13 +1,15 @@
 // What an explanation sheet has to say, worked out from FORMAT.md's columns. It calls none of the
 // program's code.
 
+pub data Rejection { record: Text, reason: Text, number: Int }
+
 // `held` and `wanted` map a record's identity columns to its amount columns.
 pub data Facts {
   number: Int,
   held: Map<Text, Text>,
   wanted: Map<Text, Text>,
-  sent: List<Text>,              // the submission's records
-  rejected: List<(Text, Text)>,  // the last notice's rejected records, and their reasons
+  sent: List<Text>,           // the submission's records
+  rejected: List<Rejection>,  // the rejected records whose identity hasn't been filed since
 }
 
 fn payer_of(identity: Str) -> Str { identity[..9] }
@@ -40,9 +42,13 @@ fn kind_of(record: Str) -> Str {
   }
 }
 
-fn rejection_line(record: Str, reason: Str) -> Text {
-  why = if reason.is_empty() { "no reason given" } else { reason }
-  "The last notice rejected the {kind_of(record).lower_ascii()} ({why})."
+fn Facts.is_from_last(self, rejection: Rejection) -> Bool { rejection.number == @number - 1 }
+
+fn Facts.rejection_line(self, rejection: Rejection) -> Text {
+  why = if rejection.reason.is_empty() { "no reason given" } else { rejection.reason }
+  what = "rejected the {kind_of(rejection.record).lower_ascii()} ({why})."
+  if @is_from_last(rejection) { return "The last notice {what}" }
+  "The notice for submission {rejection.number.zero_pad(4)} {what}"
 }
 
 // The lines of a sheet that haven't been checked yet, without blank ones or runs of spaces.
@@ -124,26 +130,30 @@ fn Facts.expect_record(self, record: Str, edit unread: Unread) {
     }
   }
 
-  for (earlier, reason) in @rejected {
-    if earlier[1..119] == identity { expect unread.next() == rejection_line(earlier, reason) }
+  @expect_rejection(identity, edit unread)
+}
+
+fn Facts.expect_rejection(self, identity: Str, edit unread: Unread) {
+  for earlier in @rejected {
+    if earlier.record[1..119] == identity { expect unread.next() == @rejection_line(earlier) }
   }
 }
 
 fn Facts.expect_why_original(self, identity: Str, line: Text) {
   held = @held.keys().filter(other => share_an_account(identity, other))
   rejected = @rejected.first_where(
-    ((record, _)) => record[0] == 'O' and share_an_account(identity, record[1..])
+    earlier => @is_from_last(earlier)
+      and earlier.record[0] == 'O'
+      and share_an_account(identity, earlier.record[1..])
   )
 
   if not held.is_empty() {
     // After a rejected cancellation the agency may hold several, and the sheet names one.
     expect held.map(other => "Refiled with a changed identity. It was {who(other)}.").has(line)
-  } else if rejected is some((record, _)) {
-    if record[1..119] == identity {
-      expect line == "Sent again as an original."
-    } else {
-      expect line == "Sent in place of the rejected original for {who(record[1..119])}."
-    }
+  } else if @rejected.any(earlier => earlier.record[1..119] == identity) {
+    expect line == "Sent again as an original."
+  } else if rejected is some(earlier) {
+    expect line == "Sent in place of the rejected original for {who(earlier.record[1..119])}."
   } else {
     expect line == "The agency has no return for this account."
   }
@@ -156,15 +166,17 @@ fn expect_movement(label: Str, from: Int, to: Int, edit unread: Unread) {
 }
 
 fn Facts.expect_dropped_rejections(self, edit unread: Unread) {
-  dropped =
-    @rejected.filter(((earlier, _)) => @sent.all(record => record[1..119] != earlier[1..119]))
+  dropped = @rejected.filter(
+    earlier => @is_from_last(earlier)
+      and @sent.all(record => record[1..119] != earlier.record[1..119])
+  )
   if dropped.is_empty() { return }
   expect unread.next() == "Rejected last time, and not sent again because the table has changed"
-  for (record, reason) in dropped {
-    identity = record[1..119]
+  for earlier in dropped {
+    identity = earlier.record[1..119]
     expect unread.next()
       == "{name_of(identity)} (TIN {tin_of(identity)}, account {account_of(identity)}, "
         + "payer {payer_of(identity)})"
-    expect unread.next() == rejection_line(record, reason)
+    expect unread.next() == @rejection_line(earlier)
   }
 }
