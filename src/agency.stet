@@ -95,6 +95,18 @@ pub fn Agency.answering(take self, sent: Submission, verdicts: Verdicts) -> Agen
   Agency { held: corrections.apply(take @held, accepted), latest: sent.header, rejected, waiting }
 }
 
+// Returns what the agency will hold if it accepts every waiting record.
+pub fn Agency.expected(self) -> Returns {
+  claim every identity: Identity {
+    result.get(identity) == corrections.after(@held.get(identity), @waiting.get(identity)?.change)
+  }
+
+  var expected = copy @held
+  for identity, waiting in @waiting { corrections.accept(edit expected, identity, waiting.change) }
+
+  expected
+}
+
 // Whichever records of a plan the agency rejects, it can accept the rest, and the next plan for the
 // same table is exactly the rejected ones.
 pub proof fn only_rejected_records_are_resent(

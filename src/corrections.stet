@@ -66,14 +66,16 @@ pub fn apply(take held: Returns, accepted: Changes) -> Returns {
     if not can_accept(held, identity, change) { fail Conflict { identity } }
   }
 
-  for identity, change in accepted {
-    match change {
-      :original(figures) | :amended(figures) => held[identity] = figures
-      :canceled => _ = held.swap_remove(identity)
-    }
-  }
+  for identity, change in accepted { accept(edit held, identity, change) }
 
   held
+}
+
+pub fn accept(edit held: Returns, identity: Identity, change: Change) {
+  match change {
+    :original(figures) | :amended(figures) => held[identity] = figures
+    :canceled => _ = held.swap_remove(identity)
+  }
 }
 
 pub spec fn after(held: Figures?, accepted: Change?) -> Figures? {

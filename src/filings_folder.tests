@@ -9,7 +9,7 @@ with Fs, Disk, FileInfo, FileControl = FakeDisk.new(), Process = FakeProcess.new
 fn paying_ann(paid: Cents) -> Returns { Map.of_pairs([(ann(), figures(paid))]) }
 
 fn filing_for(agency: Agency, paid: Cents) -> Filing {
-  filing.prepare(agency, ClientTable { year: 2026, wanted: paying_ann(paid) })
+  filing.prepare(agency, ClientTable { year: 2026, wanted: paying_ann(paid) }).filing
     else panic("the amount has changed")
 }
 

@@ -93,8 +93,9 @@ fn run(options: Options) {
   claim before filings_folder.add(folder, saved, sheet) {
     folder == options.folder.path()
       and filings_folder.add never called
-      and last filing.prepare(history, client, _) returned some(prepared)
-      and identical(prepared, saved)
+      and last filing.prepare(history, client, _) returned prepared
+      and prepared.filing is some(next)
+      and identical(next, saved)
       and explanation.write(history, client.wanted, saved.submission) returned sheet
   }
 
@@ -127,7 +128,7 @@ fn run(options: Options) {
   _lock = io.lock("{folder}/")
   agency = filings_folder.load(folder, options.first)
   filings_folder.refuse_waiting(folder, agency)
-  next = filing.prepare(agency, client, dropped) else {
+  next = filing.prepare(agency, client, dropped).filing else {
     Console.print(nothing_to_file)
     return
   }
@@ -138,7 +139,7 @@ fn run(options: Options) {
 }
 
 fn preview(agency: Agency, client: ClientTable, dropped: [Tin]) {
-  Console.print(match filing.prepare(agency, client, dropped) {
+  Console.print(match filing.prepare(agency, client, dropped).filing {
     some(next) => explanation.write(agency, client.wanted, next.submission).trim_end()
     none => nothing_to_file
   })
