@@ -1,6 +1,8 @@
 // The sheet that tells the accountant why each record is in a submission.
 import unicode
 import ./agency { Agency, Rejected }
+import ./corrections
+import ./held_back { HeldBack }
 import ./records { Account, Change, Changes, Figures, Identity, Record, Returns, Tin }
 import ./submission { Submission }
 import ./totals { Entry, Totals }
@@ -21,7 +23,7 @@ fn by_account(identities: [Identity]) -> Map<AccountKey, Identity> {
   Map.of(identities, identity => (account_of(identity), identity))
 }
 
-pub fn write(agency: Agency, wanted: Returns, next: Submission) -> Text {
+pub fn write(agency: Agency, wanted: Returns, next: Submission, delayed: HeldBack) -> Text {
   context = Context {
     agency,
     wanted: by_account(wanted.keys()),
@@ -39,48 +41,83 @@ pub fn write(agency: Agency, wanted: Returns, next: Submission) -> Text {
     reasons.get_or_insert(record.identity.payer, "").add("\n" + context.explain(record))
   }
 
-  before = totals.of_returns(agency.held)
-  filed = totals.of_changes(next.changes)
-  after = totals.of_returns(wanted)
-  var sheet = "Explanation of {next.header}\n{summary(wanted, next.changes)}\n"
-  for payer in Set.of(before.keys() + after.keys()).keys().sorted() {
+  payers = payer_totals(agency, wanted, next.changes)
+  var sheet = "Explanation of {next.header}\n{summary(agency, wanted, next.changes, delayed)}\n"
+  for payer in payers.all() {
     sheet.add("\nPayer {payer}\n")
-    sheet.add(
-      totals_table(
-        before.get(payer) else Totals {},
-        filed.get(payer) else Totals {},
-        after.get(payer) else Totals {},
-      )
-    )
+    sheet.add(payers.table_for(payer, is_waiting: not agency.waiting.is_empty()))
     if reasons.get(payer) is some(text) { sheet.add(text) }
   }
 
-  sheet + not_resent(agency, next.changes)
+  sheet + not_resent(agency, next.changes, delayed) + outstanding(agency, delayed)
 }
 
-pub fn summary(wanted: Returns, changes: Changes) -> Text {
+pub fn summary(agency: Agency, wanted: Returns, changes: Changes, delayed: HeldBack) -> Text {
   originals = changes.count((_, change) => change is :original(_))
   amended = changes.count((_, change) => change is :amended(_))
   canceled = changes.count((_, change) => change is :canceled)
-  unchanged = wanted.count((identity, _) => not changes.has(identity))
-  "{originals} original, {amended} amended, {canceled} canceled; {unchanged} unchanged and left out"
+  unchanged = wanted.count(
+    (identity, _) => not (changes.has(identity)
+      or agency.waiting.has(identity)
+      or delayed.has(identity))
+  )
+  filed = "{originals} original, {amended} amended, {canceled} canceled; {unchanged} unchanged and left out"
+  if agency.waiting.is_empty() { filed } else { "{filed}; {outstanding_counts(agency, delayed)}" }
 }
 
-fn totals_table(before: Totals, filed: Totals, after: Totals) -> Text {
-  net = Totals {
+fn outstanding_counts(agency: Agency, delayed: HeldBack) -> Text {
+  "{agency.waiting.size} waiting, {delayed.size} held back"
+}
+
+// Each payer's totals at each stage from what the agency holds to the client's table.
+type PayerTotals {
+  held: Map<Tin, Totals>,
+  expected: Map<Tin, Totals>,  // once the waiting records are accepted
+  reached: Map<Tin, Totals>,   // once this submission is accepted too
+  wanted: Map<Tin, Totals>,
+  filed: Map<Tin, Totals>,  // the sums of this submission's own records
+}
+
+fn payer_totals(agency: Agency, returns: Returns, changes: Changes) -> PayerTotals {
+  held = totals.of_returns(agency.held)
+  wanted = totals.of_returns(returns)
+  filed = totals.of_changes(changes)
+  if agency.waiting.is_empty() {
+    return PayerTotals { held, expected: held, reached: wanted, wanted, filed }
+  }
+
+  var future = agency.expected()
+  expected = totals.of_returns(future)
+  for identity, change in changes { corrections.accept(edit future, identity, change) }
+
+  PayerTotals { held, expected, reached: totals.of_returns(future), wanted, filed }
+}
+
+fn PayerTotals.all(self) -> List<Tin> {
+  Set.of(@held.keys() + @expected.keys() + @wanted.keys()).keys().sorted()
+}
+
+fn PayerTotals.table_for(self, payer: Tin, is_waiting: Bool) -> Text {
+  held = @held.get(payer) else Totals {}
+  expected = @expected.get(payer) else Totals {}
+  reached = @reached.get(payer) else Totals {}
+  wanted = @wanted.get(payer) else Totals {}
+  var rows: List<List<Text>> = [["", "Records", "Paid", "Withheld"]]
+  rows.push(totals_row("The agency holds", held))
+  if is_waiting { rows.push(totals_row("Waiting", net(held, expected))) }
+  rows.push(totals_row("Net change", net(expected, reached)))
+  if is_waiting { rows.push(totals_row("Held back", net(reached, wanted))) }
+  rows.push(totals_row("The client's table", wanted))
+  rows.push(totals_row("Filed in this submission", @filed.get(payer) else Totals {}))
+  unicode.format_table(rows, [:left, :right, :right, :right])
+}
+
+fn net(before: Totals, after: Totals) -> Totals {
+  Totals {
     count: after.count - before.count,
     paid: after.paid - before.paid,
     withheld: after.withheld - before.withheld,
   }
-
-  rows: List<List<Text>> = [
-    ["", "Records", "Paid", "Withheld"],
-    totals_row("The agency holds", before),
-    totals_row("Net change", net),
-    totals_row("The client's table", after),
-    totals_row("Filed in this submission", filed),
-  ]
-  unicode.format_table(rows, [:left, :right, :right, :right])
 }
 
 fn totals_row(label: Str, total: Totals) -> List<Text> {
@@ -139,16 +176,55 @@ fn movement(before: Int, after: Int) -> Text {
 
 // Accounts for the last submission's rejections that this one doesn't answer. Older ones aren't
 // listed, as they'd then be on every sheet.
-fn not_resent(agency: Agency, changes: Changes) -> Text {
+fn not_resent(agency: Agency, changes: Changes, delayed: HeldBack) -> Text {
   var text = ""
   for identity, rejected in agency.rejected {
-    if is_recent(agency, rejected) and not changes.has(identity) {
+    if is_recent(agency, rejected) and not changes.has(identity) and not delayed.has(identity) {
       text.add("  {identity}\n    {rejection(agency, rejected)}\n")
     }
   }
 
   if text.is_empty() { return "" }
   "\nRejected last time, and not sent again because the table has changed\n{text}"
+}
+
+// Lists the submissions that have waiting records, and then the records that are held back.
+fn outstanding(agency: Agency, delayed: HeldBack) -> Text {
+  var counts = Map<Int, Int>()
+  for _, waiting in agency.waiting { counts.increment(waiting.sent_in) }
+
+  var text = ""
+  if not counts.is_empty() { text.add("\nWaiting for the agency's verdicts\n") }
+  for number in counts.keys().sorted() {
+    text.add("  Submission {number.zero_pad(4)}: {counts[number].with_noun("record")}\n")
+  }
+
+  if not delayed.is_empty() { text.add("\nHeld back\n") }
+  changes = Map.of_pairs(delayed.map((identity, record) => (identity, record.change)))
+  for record in records.in_filing_order(changes) {
+    text.add(explain_held_back(agency, record, delayed[record.identity].waits_for))
+  }
+
+  text
+}
+
+fn explain_held_back(agency: Agency, record: Record, waits_for: Int) -> Text {
+  identity = record.identity
+  effect = match record.change {
+    :original(figures) | :amended(figures) => "file {amounts(figures)}"
+    :canceled => {
+      expected = agency.waiting.get(identity)?.change.figures() else agency.held[identity]
+      "remove {amounts(expected)}"
+    }
+  }
+
+  var text = "  {kind(record.change)}: {payee(identity)}, payer {identity.payer}\n"
+  text.add("    Would {effect}.\n    Waits for submission {waits_for.zero_pad(4)}.\n")
+  if agency.rejected.get(identity) is some(rejected) {
+    text.add("    {rejection(agency, rejected)}\n")
+  }
+
+  text
 }
 
 fn is_recent(agency: Agency, rejected: Rejected) -> Bool {

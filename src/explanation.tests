@@ -1,11 +1,13 @@
-import ./corrections
+import ./agency { Waiting }
 import ./samples { ann, ann_married, bob, cy, figures }
 import ./submission { Header }
 
 fn sheet(agency: Agency, wanted: Returns) -> Text {
-  changes = corrections.plan(agency.held, wanted)
+  needed = corrections.plan(agency.expected(), wanted)
+  delayed = held_back.find(needed, agency.waiting)
+  changes = needed.filter((identity, _) => not delayed.has(identity))
   number = (agency.latest?.number else 1) + 1
-  write(agency, wanted, Submission { header: Header { year: 2026, number }, changes })
+  write(agency, wanted, Submission { header: Header { year: 2026, number }, changes }, delayed)
 }
 
 test "the sheet gives each payer's totals, and the reason for each record" {
@@ -101,6 +103,70 @@ test "an older rejection is given with its resent record, but isn't listed again
         The notice for submission 0001 rejected the original (BAD NAME).
 
     """)
+}
+
+test "while records are waiting, the sheet accounts for them and for what's held back" {
+  dee = samples.payee("D4", "200000004", "DEE FOX")
+  agency = Agency {
+    held: Map.of_pairs([(ann(), figures(100_000)), (bob(), figures(250_000, 10_000))]),
+    latest: Header { year: 2026, number: 3 },
+    rejected: Map.of_pairs([
+      (ann_married(), Rejected { change: :original(figures(1)), reason: "NO MATCH", sent_in: 3 }),
+    ]),
+    waiting: Map.of_pairs([
+      (cy(), Waiting { change: :original(figures(500)), sent_in: 2 }),
+      (ann(), Waiting { change: :amended(figures(110_000)), sent_in: 3 }),
+    ]),
+  }
+
+  wanted: Returns = Map.of_pairs([
+    (ann_married(), figures(120_000)),
+    (bob(), figures(250_000, 10_000)),
+    (dee, figures(7)),
+  ])
+  expect sheet(agency, wanted) == """
+    Explanation of submission 0004 of tax year 2026
+    1 original, 0 amended, 0 canceled; 1 unchanged and left out; 2 waiting, 3 held back
+
+    Payer 110000001
+                                Records      Paid  Withheld
+      The agency holds                2  3,500.00    100.00
+      Waiting                         0    100.00      0.00
+      Net change                      1      0.07      0.00
+      Held back                       0    100.00      0.00
+      The client's table              3  3,700.07    100.00
+      Filed in this submission        1      0.07      0.00
+
+      Original: DEE FOX, TIN 200000004, account D4
+        The agency has no return for this account.
+        Files 0.07 paid and 0.00 withheld.
+
+    Payer 110000002
+                                Records   Paid  Withheld
+      The agency holds                0   0.00      0.00
+      Waiting                         1   5.00      0.00
+      Net change                      0   0.00      0.00
+      Held back                      -1  -5.00      0.00
+      The client's table              0   0.00      0.00
+      Filed in this submission        0   0.00      0.00
+
+    Waiting for the agency's verdicts
+      Submission 0002: 1 record
+      Submission 0003: 1 record
+
+    Held back
+      Cancellation: ANN LEE, TIN 200000001, account A1, payer 110000001
+        Would remove 1,100.00 paid and 0.00 withheld.
+        Waits for submission 0003.
+      Original: ANN MOSS, TIN 200000001, account A1, payer 110000001
+        Would file 1,200.00 paid and 0.00 withheld.
+        Waits for submission 0003.
+        The last notice rejected the original (NO MATCH).
+      Cancellation: CY O'HARA, TIN 200000003, account C3, payer 110000002
+        Would remove 5.00 paid and 0.00 withheld.
+        Waits for submission 0002.
+
+    """
 }
 
 test "totals beyond an Int are still exact" {

@@ -96,7 +96,9 @@ fn run(options: Options) {
       and last filing.prepare(history, client, _) returned prepared
       and prepared.filing is some(next)
       and identical(next, saved)
-      and explanation.write(history, client.wanted, saved.submission) returned sheet
+      and explanation.write(
+        history, client.wanted, saved.submission, prepared.held_back,
+      ) returned sheet
   }
 
   // A real run only succeeds without saving a submission if the agency already agrees.
@@ -128,19 +130,24 @@ fn run(options: Options) {
   _lock = io.lock("{folder}/")
   agency = filings_folder.load(folder, options.first)
   filings_folder.refuse_waiting(folder, agency)
-  next = filing.prepare(agency, client, dropped).filing else {
+  prepared = filing.prepare(agency, client, dropped)
+  next = prepared.filing else {
     Console.print(nothing_to_file)
     return
   }
 
-  filings_folder.add(folder, next, explanation.write(agency, client.wanted, next.submission))
+  sheet = explanation.write(agency, client.wanted, next.submission, prepared.held_back)
+  filings_folder.add(folder, next, sheet)
   place = filings_folder.place_of(folder, next.submission.header.number)
-  Console.print("Wrote {place}: {explanation.summary(client.wanted, next.submission.changes)}")
+  summary = explanation.summary(agency, client.wanted, next.submission.changes, prepared.held_back)
+  Console.print("Wrote {place}: {summary}")
 }
 
 fn preview(agency: Agency, client: ClientTable, dropped: [Tin]) {
-  Console.print(match filing.prepare(agency, client, dropped).filing {
-    some(next) => explanation.write(agency, client.wanted, next.submission).trim_end()
+  prepared = filing.prepare(agency, client, dropped)
+  Console.print(match prepared.filing {
+    some(next) =>
+      explanation.write(agency, client.wanted, next.submission, prepared.held_back).trim_end()
     none => nothing_to_file
   })
 }
