@@ -65,6 +65,15 @@ pub fn summary(agency: Agency, wanted: Returns, changes: Changes, delayed: HeldB
   if agency.waiting.is_empty() { filed } else { "{filed}; {outstanding_counts(agency, delayed)}" }
 }
 
+// What's said in place of a summary if there's no submission.
+pub fn nothing_to_file(agency: Agency, delayed: HeldBack) -> Text {
+  if agency.waiting.is_empty() {
+    return "Nothing to file: the agency holds the table's figures."
+  }
+
+  "Nothing to file yet: {outstanding_counts(agency, delayed)}."
+}
+
 fn outstanding_counts(agency: Agency, delayed: HeldBack) -> Text {
   "{agency.waiting.size} waiting, {delayed.size} held back"
 }
@@ -189,7 +198,7 @@ fn not_resent(agency: Agency, changes: Changes, delayed: HeldBack) -> Text {
 }
 
 // Lists the submissions that have waiting records, and then the records that are held back.
-fn outstanding(agency: Agency, delayed: HeldBack) -> Text {
+pub fn outstanding(agency: Agency, delayed: HeldBack) -> Text {
   var counts = Map<Int, Int>()
   for _, waiting in agency.waiting { counts.increment(waiting.sent_in) }
 

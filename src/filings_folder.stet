@@ -216,9 +216,10 @@ pub fn refuse_waiting(folder: Path, agency: Agency) {
 
   number = agency.waiting.map((_, waiting) => waiting.sent_in).min() else return
   latest = agency.latest else panic("a waiting record was sent")
+  path = file_of(folder, number, free_notice_name(place_of(folder, number)))
   fail BadHistory {
     message: "{submission.Header { ..latest, number }} is waiting for its notice; "
-      + "save that as {file_of(folder, number, free_notice_name(place_of(folder, number)))}",
+      + "save that as {path}, or add --file-ahead to file what's safe now",
   }
 }
 

@@ -1,4 +1,4 @@
-// refile [--first] [--dry-run] [--drop-payer TIN]... FOLDER TABLE
+// refile [--first] [--dry-run] [--file-ahead] [--drop-payer TIN]... FOLDER TABLE
 //
 // Compares a client's table with the filings in a folder, and adds the next submission to it.
 import cli
@@ -21,6 +21,7 @@ data Options {
   table_file: cli.File,  // the client's current figures, as CSV
   first: Bool,           // start a folder: nothing has been filed for this client and year
   dry_run: Bool,         // print the explanation sheet, and write nothing
+  file_ahead: Bool,      // file what's safe now, though some records have no verdict yet
   dropped: List<Payer>,  // cancel all of this payer's returns, as the table has no row for it
 }
 
@@ -43,15 +44,16 @@ Payer is FromText {
   fn read(text: Str) -> Payer? { Payer { tin: try cells.tin(text) } }
 }
 
-// The program reads, locks and makes folders. Its only way to write a file is `add`, which makes a
-// new folder and never replaces one. It never uses `io.list` or `io.walk`, which leave out a name
-// that a damaged disk can't look up.
+// The program reads, locks, syncs and makes folders. Its only way to write a file is `add`, which
+// makes a new folder and never replaces one. It never uses `io.list` or `io.walk`, which leave out
+// a name that a damaged disk can't look up.
 claim never uses files except [
   io.read_text,
   io.list_names,
   io.exists,
   file_details.metadata,
   io.lock,
+  io.sync,
   io.make_folders,
   filings_folder.add,
 ]
@@ -60,7 +62,6 @@ claim never uses filings_folder.add except [run]
 
 const refused: u8 = 1
 const file_error: u8 = 2
-const nothing_to_file = "Nothing to file: the agency holds the table's figures."
 
 fn run(options: Options) {
   claim if options.dry_run {
@@ -83,8 +84,11 @@ fn run(options: Options) {
         and options.first
         and io.exists(options.folder.path()) returned false
         and agency.held.is_empty()
+        and agency.waiting.is_empty()
     }
   }
+
+  claim before filing.prepare(agency, _, _) { options.file_ahead or agency.waiting.is_empty() }
 
   // The payers that may be dropped are the ones on this run's command line.
   claim before filing.prepare(_, _, named) { named == options.dropped.map(payer => payer.tin) }
@@ -101,10 +105,16 @@ fn run(options: Options) {
       ) returned sheet
   }
 
-  // A real run only succeeds without saving a submission if the agency already agrees.
+  // A real run only succeeds without saving a submission if the agency already agrees, or if it's
+  // filing ahead and nothing can be filed yet.
   claim if succeeds and not options.dry_run {
-    filings_folder.add returned _
-      or any filing.prepare(agency, client, _) returned _ { agency.held == client.wanted }
+    filings_folder.add returned _ or any filing.prepare(agency, client, _) returned prepared {
+      if agency.waiting.is_empty() {
+        agency.held == client.wanted
+      } else {
+        options.file_ahead and prepared.filing is none
+      }
+    }
   }
 
   // A bad table doesn't even get a folder made.
@@ -116,7 +126,7 @@ fn run(options: Options) {
   if options.dry_run {
     is_new = options.first and not io.exists(folder)
     agency = if is_new { Agency {} } else { filings_folder.load(folder, options.first) }
-    filings_folder.refuse_waiting(folder, agency)
+    if not options.file_ahead { filings_folder.refuse_waiting(folder, agency) }
     preview(agency, client, dropped)
     return
   }
@@ -129,10 +139,13 @@ fn run(options: Options) {
 
   _lock = io.lock("{folder}/")
   agency = filings_folder.load(folder, options.first)
-  filings_folder.refuse_waiting(folder, agency)
+  if not options.file_ahead { filings_folder.refuse_waiting(folder, agency) }
   prepared = filing.prepare(agency, client, dropped)
   next = prepared.filing else {
-    Console.print(nothing_to_file)
+    // A run that was cut short may have saved a submission without syncing it. Once it's said to be
+    // waiting it may be sent, so it has to outlast a power cut.
+    if not agency.waiting.is_empty() { io.sync(folder) }
+    Console.print(explanation.nothing_to_file(agency, prepared.held_back))
     return
   }
 
@@ -145,11 +158,14 @@ fn run(options: Options) {
 
 fn preview(agency: Agency, client: ClientTable, dropped: [Tin]) {
   prepared = filing.prepare(agency, client, dropped)
-  Console.print(match prepared.filing {
-    some(next) =>
-      explanation.write(agency, client.wanted, next.submission, prepared.held_back).trim_end()
-    none => nothing_to_file
-  })
+  delayed = prepared.held_back
+  text = match prepared.filing {
+    some(next) => explanation.write(agency, client.wanted, next.submission, delayed)
+    none =>
+      "{explanation.nothing_to_file(agency, delayed)}\n{explanation.outstanding(agency, delayed)}"
+  }
+
+  Console.print(text.trim_end())
 }
 
 // Prints the message on standard error, with any control characters escaped, and returns the code.
