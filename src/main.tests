@@ -2,7 +2,7 @@
 import server/scenarios { CommandResult, check_all_or_nothing, check_concurrent, run_command }
 import server/scenarios { read_file, write_file }
 import ./samples { notice_for, table_of }
-import ./sheet_model { Facts, Rejection }
+import ./sheet_model { Facts, Rejection, Sent, accepting, hold_back }
 
 const ann_row = "2026,110000001,A1,200000001,Ann Lee,1000.00,0"
 const bob_row = "2026,110000001,B2,200000002,Bob Ray,2500.00,100.00"
@@ -628,8 +628,9 @@ test "two runs that both start a folder don't both file" with scenarios {
 // program's code. There are few values of each kind, so that edits often meet earlier ones.
 type Pick = Int where 0 <= it <= 1
 type Amount = Int where 0 <= it <= 2
+type TinPick = Int where 0 <= it <= 3
 data Slot { payer: Pick, account: Pick }
-data Row { tin: Pick, name: Pick, paid: Amount, withheld: Amount }
+data Row { tin: TinPick, name: Pick, paid: Amount, withheld: Amount }
 
 // The client sets or removes some rows. Then the agency rejects the records whose bits are set.
 data Round { edits: List<(Slot, Row?)>, rejected: u8 }
@@ -656,10 +657,22 @@ fn model_returns(rows: Map<Slot, Row>) -> Map<Text, Text> {
 
 fn is_record(line: Str) -> Bool { line[0] is 'O' | 'A' | 'C' }
 
-fn model_accept(edit held: Map<Text, Text>, record: Str) {
-  identity = record[1..119]
-  expect held.has(identity) == (record[0] != 'O')
-  if record[0] == 'C' { _ = held.swap_remove(identity) } else { held[identity] = record[119..] }
+// The records that turn one set of returns into another, in filing order.
+fn model_needed(held: Map<Text, Text>, wanted: Map<Text, Text>) -> List<Text> {
+  var needed = List<Text>()
+  for identity, amounts in wanted {
+    if not held.has(identity) {
+      needed.push("O{identity}{amounts}")
+    } else if held[identity] != amounts {
+      needed.push("A{identity}{amounts}")
+    }
+  }
+
+  for identity, _ in held {
+    if not wanted.has(identity) { needed.push("C{identity}{"0".repeat(24)}") }
+  }
+
+  needed.sorted_by(record => sheet_model.filing_order(record))
 }
 
 fn number_in(columns: Str) -> Int { columns.to_int() else panic("{columns} isn't a number") }
@@ -706,61 +719,132 @@ fn name_left_out_payers(held: Map<Text, Text>, wanted: Map<Text, Text>, command:
   options + command
 }
 
-fn play(season: [Round]) {
-  var rows = Map<Slot, Row>(), held = Map<Text, Text>(), filed = 0
-  var rejected = List<Rejection>(), saved = Map<Text, Text>()
-  for round in season {
-    for (slot, edited) in round.edits {
-      if edited is some(row) { rows[slot] = row } else { _ = rows.swap_remove(slot) }
+type Model {
+  rows: Map<Slot, Row> = Map(),
+  held: Map<Text, Text> = Map(),
+  filed: Int = 0,
+  waiting: List<Sent> = [],
+  rejected: List<Rejection> = [],
+  saved: Map<Text, Text> = Map(),  // the files that must never change
+}
+
+// Runs the command on the table as it stands, and checks all that it writes and prints.
+fn Model.refile(edit self, is_ahead: Bool) {
+  plain = if @filed == 0 { "--first acme table.csv" } else { "acme table.csv" }
+  mend_overwithheld(edit @rows, plain)
+  wanted = model_returns(@rows)
+  write_file("table.csv", model_table(@rows))
+  if not @waiting.is_empty() { expect refused_with(plain).contains("add --file-ahead") }
+
+  expected = accepting(@held, @waiting.map(sent => copy sent.record))
+  needed = model_needed(expected, wanted)
+  held_back = hold_back(needed, @waiting)
+  sent = needed.filter(record => not held_back.has(record))
+  expect accepting(accepting(expected, sent), held_back) == wanted
+
+  number = @filed + 1
+  facts = Facts {
+    number,
+    held: @held,
+    wanted,
+    sent,
+    rejected: @rejected,
+    waiting: @waiting,
+    held_back,
+  }
+
+  command =
+    name_left_out_payers(expected, wanted, if is_ahead { "--file-ahead {plain}" } else { plain })
+  outcome = run_command(command)
+  place = "acme/{number.zero_pad(4)}"
+  if sent.is_empty() {
+    expect outcome == CommandResult { stdout: "{facts.nothing_to_file()}\n" }
+    expect read_file("{place}/submission.txt") is none
+    facts.expect_empty_preview(run_command("--dry-run {command}").stdout)
+    return
+  }
+
+  expect outcome == CommandResult { stdout: "Wrote {place}: {facts.summary()}\n" }
+  text = contents("{place}/submission.txt")
+  expect text.lines().filter(is_record).map(record => copy record) == sent
+  expect_totals(text)
+  facts.expect_sheet(contents("{place}/explanation.txt"))
+  for name in ["submission.txt", "explanation.txt"] {
+    @saved["{place}/{name}"] = contents("{place}/{name}")
+  }
+
+  @filed = number
+  for record in sent {
+    identity = record[1..119]
+    expect @held.get(identity) != wanted.get(identity)
+    expect @waiting.all(earlier => earlier.record[1..119] != identity)
+    @rejected.retain(earlier => earlier.record[1..119] != identity)
+    @waiting.push(Sent { record, number })
+  }
+}
+
+fn has_bit(bits: u8, at: Size) -> Bool { ((bits >> (at % 8)) & 1) == 1 }
+
+// The agency answers the waiting records, apart from those whose bits are set in `late`.
+fn Model.answer(edit self, rejected: u8, late: u8) {
+  var notices = Map<Int, Text>()
+  for at, sent in replace(edit @waiting, []) {
+    if has_bit(late, at) {
+      @waiting.push(sent)
+      continue
     }
 
-    command = if filed == 0 { "--first acme table.csv" } else { "acme table.csv" }
-    mend_overwithheld(edit rows, command)
-    wanted = model_returns(rows)
-    write_file("table.csv", model_table(rows))
-    outcome = run_command(name_left_out_payers(held, wanted, command))
-    expect outcome.exit_code == 0
-    place = "acme/{(filed + 1).zero_pad(4)}"
-    expect (read_file("{place}/submission.txt") is none) == (held == wanted)
-    if held == wanted { continue }
-    filed += 1
-
-    sent = contents("{place}/submission.txt")
-    expect_totals(sent)
-    sent_records = sent.lines().filter(is_record).map(record => copy record)
-    facts = Facts { number: filed, held, wanted, sent: sent_records, rejected }
-    facts.expect_sheet(contents("{place}/explanation.txt"))
-    expect outcome.stdout == "Wrote {place}: {facts.summary()}\n"
-
-    var all_accepted = copy held, notice = "N{sent[1..9]}\n"
-    for at, record in sent_records {
-      identity = record[1..119]
-      expect held.get(identity) != wanted.get(identity)
-      model_accept(edit all_accepted, record)
-      rejected.retain(earlier => earlier.record[1..119] != identity)
-      if ((round.rejected >> (at % 8)) & 1) == 1 {
-        reason = if at % 3 == 2 { "" } else { "REASON {filed}-{at}" }
-        rejected.push(Rejection { record, reason, number: filed })
-        notice.add("R{record}{reason}\n")
-      } else {
-        model_accept(edit held, record)
-        notice.add("A{record}\n")
-      }
-    }
-
-    expect all_accepted == wanted
-    write_file("{place}/notice.txt", notice)
-    for name in ["submission.txt", "explanation.txt", "notice.txt"] {
-      saved["{place}/{name}"] = contents("{place}/{name}")
+    edit notice = notices.get_or_insert(sent.number, "N2026{sent.number.zero_pad(4)}\n")
+    if has_bit(rejected, at) {
+      reason = if at % 3 == 2 { "" } else { "REASON {sent.number}-{at}" }
+      @rejected.push(Rejection { record: sent.record, reason, number: sent.number })
+      notice.add("R{sent.record}{reason}\n")
+    } else {
+      @held = accepting(@held, [sent.record])
+      notice.add("A{sent.record}\n")
     }
   }
 
-  for path, text in saved { expect contents(path) == text }
+  for number, notice in notices {
+    start = "acme/{number.zero_pad(4)}/notice"
+    earlier = @saved.count((path, _) => path.starts_with(start))
+    path = if earlier == 0 { "{start}.txt" } else { "{start}-{earlier + 1}.txt" }
+    write_file(path, notice)
+    @saved[path] = notice
+  }
+}
+
+// `late` has the verdicts that the agency puts off in each round. With none, it's never filed
+// ahead.
+fn play(season: [Round], late: [u8] = []) {
+  var model = Model {}
+  for at, round in season {
+    for (slot, edited) in round.edits {
+      if edited is some(row) { model.rows[slot] = row } else { _ = model.rows.swap_remove(slot) }
+    }
+
+    model.refile(is_ahead: not late.is_empty())
+    model.answer(round.rejected, late.get(at) else 0)
+  }
+
+  // Once every verdict is in, one more submission is enough.
+  model.answer(season.last()?.rejected else 0, late: 0)
+  model.refile(is_ahead: false)
+  model.answer(rejected: 0, late: 0)
+  expect model.held == model_returns(model.rows)
+  for path, text in model.saved { expect contents(path) == text }
 }
 
 test "every submission of a season agrees with a model of the agency" (season: Season)
     with scenarios {
   with_tool(() => play(season))
+}
+
+test "a season of filing ahead agrees with the model, whenever the verdicts come" (
+  season: Season,
+  late: [u8; 6],
+) with scenarios {
+  with_tool(() => play(season, late))
 }
 
 // Generated seasons seldom take one account through all of these.

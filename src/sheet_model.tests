@@ -3,6 +3,8 @@
 
 pub data Rejection { record: Text, reason: Text, number: Int }
 
+pub data Sent { record: Text, number: Int }
+
 // `held` and `wanted` map a record's identity columns to its amount columns.
 pub data Facts {
   number: Int,
@@ -10,6 +12,8 @@ pub data Facts {
   wanted: Map<Text, Text>,
   sent: List<Text>,           // the submission's records
   rejected: List<Rejection>,  // the rejected records whose identity hasn't been filed since
+  waiting: List<Sent>,
+  held_back: List<Text>,  // in the order in which they'd be filed
 }
 
 fn payer_of(identity: Str) -> Str { identity[..9] }
@@ -18,6 +22,40 @@ fn tin_of(identity: Str) -> Str { identity[29..38] }
 fn name_of(identity: Str) -> Str { identity[38..].trim() }
 fn who(identity: Str) -> Text { "{name_of(identity)}, TIN {tin_of(identity)}" }
 fn share_an_account(one: Str, other: Str) -> Bool { one[..29] == other[..29] }
+
+pub fn filing_order(record: Str) -> (Str, Bool, Str) {
+  (record[1..30], record[0] != 'C', record[30..119])
+}
+
+fn are_related(one: Str, other: Str) -> Bool {
+  tin_of(one) == tin_of(other) or share_an_account(one, other)
+}
+
+// Returns the needed records that are related to a waiting one, or to another that's held back.
+pub fn hold_back(needed: [Text], waiting: [Sent]) -> List<Text> {
+  var held_back = List<Text>()
+  for _ in needed {
+    in_the_way = waiting.map(sent => copy sent.record) + held_back
+    held_back =
+      needed.filter(one => in_the_way.any(other => are_related(one[1..119], other[1..119])))
+  }
+
+  held_back
+}
+
+// Returns what the agency would hold after accepting these records, which it has to be able to.
+pub fn accepting(take held: Map<Text, Text>, records: [Text]) -> Map<Text, Text> {
+  for record in records {
+    identity = record[1..119]
+    expect held.has(identity) == (record[0] != 'O')
+    if record[0] == 'C' { _ = held.swap_remove(identity) } else { held[identity] = record[119..] }
+  }
+
+  held
+}
+
+fn Facts.waiting_records(self) -> List<Text> { @waiting.map(sent => copy sent.record) }
+fn Facts.expected(self) -> Map<Text, Text> { accepting(@held, @waiting_records()) }
 
 fn paid_in(amounts: Str) -> Int {
   amounts[..12].to_int() else panic("{amounts} isn't a number")
@@ -58,22 +96,55 @@ fn Unread.next(edit self) -> Text { @lines.pop_front() else "(the end of the she
 
 pub fn Facts.summary(self) -> Text {
   kinds = @sent.map(record => record[0])
-  unchanged = @wanted.count((identity, amounts) => @held.get(identity) == amounts)
+  unsettled = @waiting_records() + @held_back
+  unchanged = @wanted.count(
+    (identity, amounts) => @held.get(identity) == amounts
+      and unsettled.all(record => record[1..119] != identity)
+  )
+  counts = if @waiting.is_empty() {
+    ""
+  } else {
+    "; {@waiting.size} waiting, {@held_back.size} held back"
+  }
+
   "{kinds.count(kind => kind == 'O')} original, {kinds.count(kind => kind == 'A')} amended, "
-    + "{kinds.count(kind => kind == 'C')} canceled; {unchanged} unchanged and left out"
+    + "{kinds.count(kind => kind == 'C')} canceled; {unchanged} unchanged and left out{counts}"
 }
 
-// Checks every line of the sheet, in order.
-pub fn Facts.expect_sheet(self, sheet: Str) {
+fn lines_of(sheet: Str) -> Unread {
   var unread = Unread { lines: Deque() }
   for line in sheet.lines() {
     if not line.is_blank() { unread.lines.push_back(line.words().list().join(" ")) }
   }
 
+  unread
+}
+
+pub fn Facts.nothing_to_file(self) -> Text {
+  if @waiting.is_empty() {
+    return "Nothing to file: the agency holds the table's figures."
+  }
+
+  "Nothing to file yet: {@waiting.size} waiting, {@held_back.size} held back."
+}
+
+// Checks what a dry run prints if there's no submission.
+pub fn Facts.expect_empty_preview(self, preview: Str) {
+  var unread = lines_of(preview)
+  expect unread.next() == @nothing_to_file()
+  @expect_outstanding(edit unread)
+  expect unread.lines.is_empty()
+}
+
+// Checks every line of the sheet, in order.
+pub fn Facts.expect_sheet(self, sheet: Str) {
+  var unread = lines_of(sheet)
   expect unread.next() == "Explanation of submission {@number.zero_pad(4)} of tax year 2026"
   expect unread.next() == @summary()
 
-  var payers = (@held.keys() + @wanted.keys()).map(identity => copy payer_of(identity)).sorted()
+  var payers = (@held.keys() + @expected().keys() + @wanted.keys())
+    .map(identity => copy payer_of(identity))
+    .sorted()
   payers.dedup()
   for payer in payers {
     expect unread.next() == "Payer {payer}"
@@ -84,6 +155,7 @@ pub fn Facts.expect_sheet(self, sheet: Str) {
   }
 
   @expect_dropped_rejections(edit unread)
+  @expect_outstanding(edit unread)
   expect unread.lines.is_empty()
 }
 
@@ -94,14 +166,27 @@ fn totals_of(payer: Str, returns: Map<Text, Text>) -> (Int, Int, Int) {
 
 fn columns(totals: (Int, Int, Int)) -> Text { "{totals.0} {money(totals.1)} {money(totals.2)}" }
 
+// The net effect of accepting these records.
+fn effect_of(payer: Str, held: Map<Text, Text>, records: [Text]) -> (Int, Int, Int) {
+  before = totals_of(payer, held)
+  after = totals_of(payer, accepting(held, records))
+  (after.0 - before.0, after.1 - before.1, after.2 - before.2)
+}
+
 fn Facts.expect_totals(self, payer: Str, edit unread: Unread) {
   before = totals_of(payer, @held)
   after = totals_of(payer, @wanted)
-  net = (after.0 - before.0, after.1 - before.1, after.2 - before.2)
+  waiting = effect_of(payer, @held, @waiting_records())
+  net = effect_of(payer, @held, @sent)
+  held_back = effect_of(payer, @expected(), @held_back)
+  parts = [before, waiting, net, held_back]
+  expect (parts.sum(part => part.0), parts.sum(part => part.1), parts.sum(part => part.2)) == after
   filed = totals_of(payer, Map.of(@sent, record => (copy record[1..119], copy record[119..])))
   expect unread.next() == "Records Paid Withheld"
   expect unread.next() == "The agency holds {columns(before)}"
+  if not @waiting.is_empty() { expect unread.next() == "Waiting {columns(waiting)}" }
   expect unread.next() == "Net change {columns(net)}"
+  if not @waiting.is_empty() { expect unread.next() == "Held back {columns(held_back)}" }
   expect unread.next() == "The client's table {columns(after)}"
   expect unread.next() == "Filed in this submission {columns(filed)}"
 }
@@ -168,15 +253,46 @@ fn expect_movement(label: Str, from: Int, to: Int, edit unread: Unread) {
 fn Facts.expect_dropped_rejections(self, edit unread: Unread) {
   dropped = @rejected.filter(
     earlier => @is_from_last(earlier)
-      and @sent.all(record => record[1..119] != earlier.record[1..119])
+      and (@sent + @held_back).all(record => record[1..119] != earlier.record[1..119])
   )
   if dropped.is_empty() { return }
   expect unread.next() == "Rejected last time, and not sent again because the table has changed"
-  for earlier in dropped {
+  for earlier in dropped.sorted_by(earlier => filing_order(earlier.record)) {
     identity = earlier.record[1..119]
     expect unread.next()
       == "{name_of(identity)} (TIN {tin_of(identity)}, account {account_of(identity)}, "
         + "payer {payer_of(identity)})"
     expect unread.next() == @rejection_line(earlier)
+  }
+}
+
+fn Facts.expect_outstanding(self, edit unread: Unread) {
+  if @waiting.is_empty() { return }
+  expect unread.next() == "Waiting for the agency's verdicts"
+  for number in 1..@number {
+    count = @waiting.count(sent => sent.number == number)
+    noun = if count == 1 { "record" } else { "records" }
+    if count > 0 {
+      expect unread.next() == "Submission {number.zero_pad(4)}: {count} {noun}"
+    }
+  }
+
+  if not @held_back.is_empty() { expect unread.next() == "Held back" }
+  for record in @held_back {
+    identity = record[1..119]
+    expect unread.next()
+      == "{kind_of(record)}: {who(identity)}, account {account_of(identity)}, "
+        + "payer {payer_of(identity)}"
+    if record[0] == 'C' {
+      expect unread.next() == "Would remove {both(@expected()[identity])}."
+    } else {
+      expect unread.next() == "Would file {both(record[119..])}."
+    }
+
+    in_the_way = @waiting.filter(sent => hold_back(@held_back, [sent]).has(record))
+    expect in_the_way
+      .map(sent => "Waits for submission {sent.number.zero_pad(4)}.")
+      .has(unread.next())
+    @expect_rejection(identity, edit unread)
   }
 }
