@@ -1,7 +1,7 @@
 // What the agency holds, worked out from the submissions and its notices.
 import ./corrections { Conflict }
 import ./notice { Verdicts }
-import ./records { Change, Changes, Identity, Returns }
+import ./records { Change, Changes, Figures, Identity, Returns }
 import ./submission { Header, Number, Submission }
 
 pub data Rejected { change: Change, reason: Text, sent_in: Number }
@@ -61,6 +61,8 @@ pub fn Agency.answering(take self, sent: Submission, verdicts: Verdicts) -> Agen
     }
   }
 
+  claim if succeeds and (old self).can_accept_waiting() { result.can_accept_waiting() }
+
   // It only fails if a notice was lost, or if the agency couldn't accept a record that it hasn't
   // rejected.
   claim succeeds == every identity, change in sent.changes {
@@ -71,6 +73,14 @@ pub fn Agency.answering(take self, sent: Submission, verdicts: Verdicts) -> Agen
 
   var rejected = take @rejected, waiting = take @waiting
   for identity, _ in sent.changes {
+    invariant every other: Identity {
+      if sent.changes.has(other) and not _rest.has(other) {
+        not waiting.has(other) and not rejected.has(other)
+      } else {
+        rejected.get(other) == (old @rejected).get(other)
+      }
+    }
+
     if waiting.get(identity) is some(earlier) {
       fail LostNotice { identity, sent_in: earlier.sent_in }
     }
@@ -82,6 +92,22 @@ pub fn Agency.answering(take self, sent: Submission, verdicts: Verdicts) -> Agen
   sent_in = sent.header.number
   var accepted = Map<Identity, Change>()
   for identity, change in sent.changes {
+    invariant every other: Identity {
+      is_done = sent.changes.has(other) and not _rest.has(other)
+      is_accepted = is_done and verdicts.get(other) is some(:accepted)
+      accepted.get(other) == if is_accepted { sent.changes.get(other) } else { none }
+    }
+
+    invariant every other: Identity {
+      if not sent.changes.has(other) {
+        rejected.get(other) == (old @rejected).get(other)
+      } else if not _rest.has(other) and verdicts.get(other) is some(:rejected(reason)) {
+        rejected.get(other) == Rejected { change: sent.changes[other], reason, sent_in }
+      } else {
+        not rejected.has(other)
+      }
+    }
+
     match verdicts.get(identity) {
       some(:accepted) => accepted[identity] = change
       some(:rejected(reason)) => rejected[identity] = Rejected { change, reason, sent_in }
@@ -95,16 +121,22 @@ pub fn Agency.answering(take self, sent: Submission, verdicts: Verdicts) -> Agen
   Agency { held: corrections.apply(take @held, accepted), latest: sent.header, rejected, waiting }
 }
 
+pub spec fn Agency.can_accept_waiting(self) -> Bool {
+  every identity, waiting in @waiting { (waiting.change is :original(_)) != @held.has(identity) }
+}
+
 // Returns what the agency will hold if it accepts every waiting record.
 pub fn Agency.expected(self) -> Returns {
-  claim every identity: Identity {
-    result.get(identity) == corrections.after(@held.get(identity), @waiting.get(identity)?.change)
-  }
+  claim every identity: Identity { result.get(identity) == @expects(identity) }
 
   var expected = copy @held
   for identity, waiting in @waiting { corrections.accept(edit expected, identity, waiting.change) }
 
   expected
+}
+
+pub spec fn Agency.expects(self, identity: Identity) -> Figures? {
+  corrections.after(@held.get(identity), @waiting.get(identity)?.change)
 }
 
 // Whichever records of a plan the agency rejects, it can accept the rest, and the next plan for the

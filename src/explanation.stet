@@ -67,6 +67,8 @@ pub fn summary(agency: Agency, wanted: Returns, changes: Changes, delayed: HeldB
 
 // What's said in place of a summary if there's no submission.
 pub fn nothing_to_file(agency: Agency, delayed: HeldBack) -> Text {
+  claim agency.waiting.is_empty() or result.starts_with("Nothing to file yet")
+
   if agency.waiting.is_empty() {
     return "Nothing to file: the agency holds the table's figures."
   }

@@ -4,7 +4,7 @@ import ./client_table { ClientTable }
 import ./corrections
 import ./dropped_payers
 import ./held_back { HeldBack }
-import ./records { Changes, Returns, Tin }
+import ./records { Change, Changes, Identity, Returns, Tin }
 import ./submission { Header, Number, Submission, Year }
 
 // Only `prepare` makes one, so its text has always been checked.
@@ -60,13 +60,46 @@ pub fn prepare(agency: Agency, client: ClientTable, dropped: [Tin] = []) -> Prep
     }
   }
 
-  // It's only refused for the wrong payers, for another year, or for a change after submission
-  // 9999. So no value that the agency holds, however damaged, stands in the way of correcting it.
-  claim fails
-    == (not dropped_payers.are_rightly_named(agency.expected(), client.wanted, dropped)
-      or (agency.latest is some(latest)
-        and ((client.year is some(year) and year != latest.year)
-          or (latest.number == 9999 and can_file_any(agency, client.wanted)))))
+  // Whatever would still be needed once the waiting records are accepted is either filed or held
+  // back, and nothing else is.
+  claim if succeeds {
+    every identity: Identity {
+      filed = result.filing?.submission.changes.get(identity)
+      delayed = result.held_back.get(identity)?.change
+      (filed is none or delayed is none)
+        and (filed else delayed)
+          == corrections.needed(agency.expects(identity), client.wanted.get(identity))
+    }
+  }
+
+  // A record is held back if it's related to one that's waiting or held back, and only then.
+  claim if succeeds { held_back.has_reasons(result.held_back, agency.waiting) }
+  claim if succeeds and result.filing is some(filing) {
+    not filing.submission.changes.is_empty() and every identity, _ in filing.submission.changes {
+      held_back.is_clear(identity, agency.waiting, result.held_back)
+    }
+  }
+
+  // No waiting identity is sent again, the agency can accept each record as things stand, and none
+  // is for a payer that the table leaves out, unless it's named.
+  claim if succeeds and result.filing is some(filing) {
+    every identity, change in filing.submission.changes {
+      not agency.waiting.has(identity)
+        and corrections.can_accept(agency.held, identity, change)
+        and (dropped_payers.has_payer(client.wanted, identity.payer) or dropped.has(identity.payer))
+    }
+  }
+
+  // It's refused for the wrong payers or for another year, and otherwise only for a change after
+  // submission 9999. So no value that the agency holds, however damaged, stops its correction.
+  spec is_wrong = not are_rightly_named(agency, client.wanted, dropped)
+    or (agency.latest is some(latest) and client.year is some(year) and year != latest.year)
+  claim if is_wrong { fails }
+  claim if fails {
+    is_wrong
+      or (agency.latest?.number == 9999
+        and any identity: Identity { agency.expects(identity) != client.wanted.get(identity) })
+  }
 
   if agency.latest is some(latest) and client.year is some(year) and year != latest.year {
     fail CannotFile.other_year(latest.year, year)
@@ -91,16 +124,55 @@ pub fn prepare(agency: Agency, client: ClientTable, dropped: [Tin] = []) -> Prep
     panic("a new submission doesn't read back as it was planned")
   }
 
+  prove if agency.waiting.is_empty() {
+    corrections.apply(agency.held, read_back.changes) == client.wanted
+  } by {
+    corrections.plan_gives_the_clients_figures(agency.held, client.wanted, read_back.changes)
+  }
+
   Prepared { filing: Filing { submission: next, text }, held_back: delayed }
 }
 
-fn can_file_any(agency: Agency, wanted: Returns) -> Bool {
-  needed = corrections.plan(agency.expected(), wanted)
-  delayed = held_back.find(needed, agency.waiting)
-  needed.any((identity, _) => not delayed.has(identity))
+// The payers that are left out are judged as if the waiting records will be accepted.
+spec fn are_rightly_named(agency: Agency, wanted: Returns, named: [Tin]) -> Bool {
+  (every identity: Identity {
+    agency.expects(identity) is none
+      or dropped_payers.has_payer(wanted, identity.payer)
+      or named.has(identity.payer)
+  }) and every payer in named { not dropped_payers.has_payer(wanted, payer) }
+}
+
+// Whichever of the waiting and new records the agency accepts, it can, and it can then still accept
+// each of the others. So it may take them in any order.
+pub proof fn any_order_is_safe(
+  agency: Agency,
+  client: ClientTable,
+  dropped: [Tin],
+  next: Filing,
+  accepted: Changes,
+  identity: Identity,
+  change: Change,
+) {
+  require agency.can_accept_waiting()
+  require prepare(agency, client, dropped).filing is some(filing) and identical(filing, next)
+  require every taken, record in accepted { is_out(agency, next, taken, record) }
+  require is_out(agency, next, identity, change), not accepted.has(identity)
+
+  claim corrections.can_accept(corrections.apply(agency.held, accepted), identity, change)
+}
+
+spec fn is_out(agency: Agency, next: Filing, identity: Identity, change: Change) -> Bool {
+  agency.waiting.get(identity)?.change == change or next.submission.changes.get(identity) == change
 }
 
 fn needed_records(expected: Returns, wanted: Returns, dropped: [Tin]) -> Changes {
+  claim succeeds == dropped_payers.are_rightly_named(expected, wanted, dropped)
+  claim if succeeds {
+    every identity: Identity {
+      result.get(identity) == corrections.needed(expected.get(identity), wanted.get(identity))
+    }
+  }
+
   dropped_payers.check(expected, wanted, dropped)
   if expected == wanted { Map() } else { corrections.plan(expected, wanted) }
 }

@@ -1,7 +1,6 @@
 import ./agency { Waiting }
 import ./dropped_payers { WrongPayers }
 import ./held_back { Delayed }
-import ./records { Change }
 import ./samples { ann, bob, figures }
 
 fn only_ann() -> Returns { Map.of_pairs([(ann(), figures(100))]) }

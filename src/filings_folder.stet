@@ -43,6 +43,7 @@ pub fn load(folder: Path, is_first: Bool) -> Agency {
     }
   }
 
+  claim if succeeds { result.can_accept_waiting() }
   claim if succeeds { is_first == (replay never called) }
 
   refuse_out_of_place(folder, folder, :top)
@@ -61,6 +62,7 @@ pub fn load(folder: Path, is_first: Bool) -> Agency {
   var agency = Agency {}
   for index, name in numbered {
     invariant replay.calls.size == index and replay never failed and is_replayed_so_far(agency)
+    invariant agency.can_accept_waiting()
     invariant every i in 0..index { numbered[i] == zero_padded(i + 1, 4) }
 
     expected = (index + 1).zero_pad(4)
@@ -137,6 +139,8 @@ fn replay(take agency: Agency, folder: Path, number: Int) -> Agency {
     last Agency.answering returned answered and identical(result, answered)
   }
 
+  claim if succeeds and (old agency).can_accept_waiting() { result.can_accept_waiting() }
+
   sent_path = file_of(folder, number, submission_file)
   sent = submission.parse(io.read_text(sent_path)) catch Mistake(mistake) {
     fail bad_line(sent_path, mistake)
@@ -193,8 +197,25 @@ fn is_further_notice(name: Str) -> Bool {
 }
 
 fn read_verdicts(place: Path, names: [Text], sent: submission.Submission) -> Verdicts {
+  // Each of these files is read in turn, as a notice for this submission.
+  claim before notice.parse(text, answered) {
+    notice.parse.calls.size < names.size
+      and identical(answered, sent)
+      and last io.read_text(file_in(place, names[notice.parse.calls.size])) returned text
+  }
+
+  claim if succeeds {
+    notice.parse.calls.size == names.size and notice.parse never failed
+  }
+
+  // The result has all of their verdicts, and no others.
+  claim if succeeds { are_verdicts_so_far(result) }
+
   var verdicts: Verdicts = Map()
-  for name in names {
+  for at, name in names {
+    invariant notice.parse.calls.size == at and notice.parse never failed
+    invariant are_verdicts_so_far(verdicts)
+
     path = file_in(place, name)
     further = notice.parse(io.read_text(path), sent) catch Mistake(mistake) {
       fail bad_line(path, mistake)
@@ -208,6 +229,13 @@ fn read_verdicts(place: Path, names: [Text], sent: submission.Submission) -> Ver
   }
 
   verdicts
+}
+
+spec fn are_verdicts_so_far(verdicts: Verdicts) -> Bool {
+  (every notice.parse returned given { notice.includes(verdicts, given) })
+    and every identity, verdict in verdicts {
+      any notice.parse returned given { given.get(identity) == verdict }
+    }
 }
 
 // Fails if any record is waiting, and names the earliest submission that has one.

@@ -88,7 +88,9 @@ fn run(options: Options) {
     }
   }
 
-  claim before filing.prepare(agency, _, _) { options.file_ahead or agency.waiting.is_empty() }
+  claim before filing.prepare(agency, _, _) {
+    (options.file_ahead or agency.waiting.is_empty()) and agency.can_accept_waiting()
+  }
 
   // The payers that may be dropped are the ones on this run's command line.
   claim before filing.prepare(_, _, named) { named == options.dropped.map(payer => payer.tin) }

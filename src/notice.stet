@@ -56,10 +56,15 @@ pub fn parse(text: Str, sent: Submission) -> Verdicts {
       }
     }
 
-    invariant every i in 1..at {
-      any identity, verdict in verdicts {
-        sent.changes.get(identity) is some(change)
-          and layout.is_verdict(lines[i].rest, letter_of(verdict), identity, change)
+    invariant every i in 0..at {
+      every identity: Identity {
+        every change: Change {
+          (not layout.is_verdict(lines[i].rest, "R", identity, change)
+              or verdicts.get(identity) is some(:rejected(_)))
+            and (not layout.is_verdict(lines[i].rest, "A", identity, change)
+              or (verdicts.get(identity) is some(:accepted)
+                and sent.changes.get(identity) == change))
+        }
       }
     }
 
@@ -111,6 +116,13 @@ pub fn combine(take given: Verdicts, take further: Verdicts) -> Verdicts {
 
   if given.is_empty() { return further }
   for identity, verdict in further {
+    invariant includes(given, old given)
+    invariant every done, answer in further { _rest.has(done) or agrees(given, done, answer) }
+    invariant every other: Identity {
+      given.get(other) == (old given).get(other)
+        or (further.has(other) and not _rest.has(other) and given.get(other) == further.get(other))
+    }
+
     edit earlier = given.get_or_insert(identity, verdict)
     if (earlier is :accepted) != (verdict is :accepted) { fail Contradiction { identity } }
     if earlier is :rejected("") { earlier = copy verdict }
