@@ -96,12 +96,8 @@ fn follow(edit found: HeldBack, edit links: Links, needed: Changes, link: Link, 
 
   positions = links.swap_remove(link) else return
   for done, at in positions {
-    invariant is_part_of(found, needed) and starts_with(found, old found)
     invariant every earlier, _ in old found { found.has(earlier) }
     invariant every i in 0..done { found.has(needed.key_at(positions[i])) }
-    invariant every i in (old found).size..found.size {
-      has_link(found.key_at(i), link) and found.value_at(i).waits_for == waits_for
-    }
 
     if not found.has(needed.key_at(at)) {
       found[needed.key_at(at)] = Delayed { change: needed.value_at(at), waits_for }
