@@ -4,7 +4,7 @@ Compares a client's current payee figures with the returns that were already fil
 the corrections that the agency needs: an original, an amended amount, or a cancellation and a
 refiling for a changed identity.
 
-    refile [--first] [--dry-run] [--drop-payer TIN]... FOLDER TABLE
+    refile [--first] [--dry-run] [--file-ahead] [--drop-payer TIN]... FOLDER TABLE
 
 `FOLDER` keeps one client's filings for one tax year. Each run that has something to file adds a
 numbered folder, in the fixed-width format that [FORMAT.md](FORMAT.md) describes.
@@ -12,10 +12,12 @@ numbered folder, in the fixed-width format that [FORMAT.md](FORMAT.md) describes
     acme/0001/submission.txt    send this to the agency
     acme/0001/explanation.txt   why each record is there, and each payer's totals
     acme/0001/notice.txt        save the agency's answer here
+    acme/0001/notice-2.txt      and any further parts of it here, then notice-3.txt and so on
 
-- Nothing more is filed until that notice is there. To withdraw a submission that you haven't sent,
-  delete its folder. Keep every one that you did send where it is, as it's the only record of what
-  was filed.
+- A record that has no verdict yet is *waiting*. Nothing more is filed while one is, unless you add
+  `--file-ahead`.
+- To withdraw the latest submission, if you haven't sent it, delete its folder. Keep every one that
+  you did send where it is, with all of its notices, as that's the only record of what was filed.
 - `--first` starts a folder, and `--dry-run` prints the explanation and writes nothing.
 - `TABLE` is a UTF-8 CSV file with the columns `year`, `payer_tin`, `account`, `payee_tin`,
   `payee_name`, `paid` and `withheld`, in any order. Others are ignored. It's the client's whole
@@ -25,12 +27,29 @@ numbered folder, in the fixed-width format that [FORMAT.md](FORMAT.md) describes
   rows can't be named.
 - A table with a damaged cell is refused: a TIN such as `12345-6789`, a name or an account such as
   `#N/A`, an account such as `1.23457E+11`, or more withheld than paid. [NOTES.md](NOTES.md) has the
-  exact rules.
+  exact rules. **Other marks, such as `#CALC!`, are filed** as they stand.
 - **A spreadsheet may drop an account's leading zeros.** `007` and `7` are different accounts, so
   that would cancel the return and refile it. Format the column as text.
 - The exit code is 0 on success, 1 if the table, the history or the named payers are refused, and 2
   for a wrong argument or a file that can't be read or written. If standard output can't be written
   it's 101, or 141 for a closed pipe, and the submission may have been saved all the same.
+
+## Filing ahead
+`--file-ahead` files what's safe while the agency is still answering. It works out what's needed as
+if every waiting record will be accepted. Then it *holds back* each record that has the same payee
+TIN, or the same payer and account, as one that's waiting or held back. The rest are filed.
+
+    Wrote acme/0003: 1 original, 1 amended, 0 canceled; 1 unchanged and left out; 1 waiting, 1 held back
+
+- If nothing can be filed, it says `Nothing to file yet: 3 waiting, 1 held back.` and exits with 0.
+- Nothing remembers what was held back, so **run it again when more verdicts are in**.
+- The sheet gives each payer's "Waiting" and "Held back" as net effects. It ends with the waiting
+  submissions, and each held-back record with a submission that it waits for. A dry run prints
+  those lists even if there's nothing to file yet.
+- Payers that are left out are judged as if the waiting records will be accepted too. Naming one
+  doesn't release its held-back cancellations.
+- Submissions may be answered in any order. But the run is refused if two notices give opposite
+  verdicts, or if a waiting identity was filed again later, which means that a notice was lost.
 
 ## Try it
 Build it with `stet build`, which writes tmp/main. Here `sed` plays the agency, and rejects Dee.
@@ -62,15 +81,17 @@ which src/layout.stet gives apart from the code.
 
 **What the agency holds.**
 - Every numbered folder is replayed once, in order from 0001, starting from an agency that holds
-  nothing. Each submission is answered by the notice beside it, and if one can't be replayed,
-  nothing is filed. Spelling those files' paths, and noticing a submission that was moved or
-  renamed, are only tested.
+  nothing. Each submission is answered by all of the notices that were found beside it, and if one
+  can't be replayed, nothing is filed. Spelling those files' paths, recognizing a further notice's
+  name, and noticing a submission that was moved or renamed, are only tested.
 - A submission is read as just the records that its text has.
-- A record counts as accepted only if its notice says `A` for that very record, figures and all, and
-  no line says `R` for it. It counts as rejected only if the notice says `R`.
-- An accepted record takes effect, and a rejected one has none.
+- A record counts as accepted only if a notice says `A` for that very record, figures and all, and
+  no line of any says `R` for it. It counts as rejected only if one says `R`, and none says `A`.
+  It's waiting if none says either.
+- An accepted record takes effect, and a rejected or waiting one has none.
+- A submission that has a record for an identity that's waiting in an earlier one can't be replayed.
 
-**The corrections.**
+**The corrections, when nothing is waiting.**
 - Applying the planned records to what the agency holds gives exactly the table's figures.
 - A payee that the agency already has right gets no record. If all are right, no submission is made.
 - Whichever records are rejected, the agency can accept the rest, and the next plan for the same
@@ -78,21 +99,37 @@ which src/layout.stet gives apart from the code.
 - A rejected original is planned again as an original, with its latest figures. A rejected amendment
   or cancellation isn't turned into an original; [NOTES.md](NOTES.md) says why.
 
+**Filing ahead.**
+- Without the option, nothing is prepared while a record is waiting.
+- Each record that would be needed once the waiting ones are accepted is either filed or held back,
+  and no others are.
+- No filed record is related to one that's waiting or held back, so no waiting record is sent again.
+- A record is only held back if a chain of related records leads from it to a waiting one, in the
+  submission that it's said to wait for.
+- Whichever of the waiting and new records the agency accepts, in any order, none is an original for
+  an identity that it holds, or corrects one that it doesn't.
+- Once every verdict is in, nothing is held back, and all that's said above of the corrections holds.
+- While a record is waiting, the line that's made for a run with no submission begins "Nothing to
+  file yet". That this is the line that's printed is only tested.
+
 **The new submission.**
 - Its text has each planned record once, and no others. Each payer with a record has a totals line,
   and every totals line has the true count and sums. Every line is 143 printable columns.
 - It has the next number, and the year of the table and of the latest submission.
-- Once the agency accepts all of it, no payer has lost all of its returns, unless that run named the
-  payer. Reading the TINs on the command line is only tested.
-- Once the table and the history have been read, it's refused in just these cases: another year, a
-  payer that's left out and not named, a named payer that has rows, or a change after submission
-  9999. So no value that the agency holds can stop its correction.
+- It has no record for a payer that the table leaves out, unless that run named the payer. If
+  nothing is waiting, then once the agency accepts all of it, no other payer has lost all of its
+  returns. Reading the TINs on the command line is only tested.
+- Once the table and the history have been read, and any waiting records allowed, it's refused for
+  another year, a payer that's left out and not named, or a named payer that has rows. Otherwise
+  it's only refused for a change after submission 9999. So no value that the agency holds can stop
+  its correction.
 
 **The command.**
 - What's saved was prepared from the table and the folder that were named. It's saved once, under
   its number in that folder, with the sheet that was made for it, and never in a dry run.
-- Apart from `--help` and a dry run, it only exits with 0 if it saved a submission, or if the agency
-  already agrees with the table.
+- Apart from `--help` and a dry run, it only exits with 0 if it saved a submission, if nothing is
+  waiting and the agency agrees with the table, or if it's filing ahead and all that's needed is
+  held back.
 - The only call that writes files makes a new folder, and is told to sync it and to replace nothing.
   That it puts each text in the right file is only tested.
 
@@ -105,12 +142,12 @@ stops at an end line. The run stops if it doesn't.
 - That good tables, submissions and notices are accepted, as the proofs would let a reader refuse
   them. That includes an earlier submission with values that a table may not have. Also that one is
   refused if it's cut short, doesn't add up or is for another year, and which lines the messages
-  name.
+  name. A notice that stops after a whole line is read as a part of the answer.
 - The payers and counts that a refusal lists, and which refusal is reported if there are several.
 - Reading amounts, TINs and names, and reporting a table's bad rows, against plain models.
 - The explanation sheet. The functions that add up its totals are proved, but not what it prints.
-  Generated seasons of edits and rejections compare each submission, and every line of each sheet,
-  with a separate model of the agency.
+  Generated seasons of edits, rejections and late verdicts compare each submission, its summary and
+  every line of its sheet with a separate model of the agency.
 - That a submission is saved whole or not at all, leaving earlier ones alone, despite a crash, a
   power cut, a failing disk or a second run.
 
@@ -118,4 +155,4 @@ Nothing checks that a table has all of a payer's rows, that a new payer is this 
 the latest submission that was sent hasn't been deleted, hidden or moved out of the folder. So read
 the sheet before you send.
 
-A million payees took about 8 seconds and 1.4 GB of memory.
+A million payees took up to 8 seconds and 1.5 GB of memory, filing ahead included.
