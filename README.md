@@ -108,7 +108,8 @@ which src/layout.stet gives apart from the code.
   submission that it's said to wait for.
 - Whichever of the waiting and new records the agency accepts, in any order, none is an original for
   an identity that it holds, or corrects one that it doesn't.
-- Once every verdict is in, nothing is held back, and all that's said above of the corrections holds.
+- Once every verdict is in, nothing is held back, and the next submission, if accepted, gives
+  exactly the table's figures.
 - While a record is waiting, the line that's made for a run with no submission begins "Nothing to
   file yet". That this is the line that's printed is only tested.
 
