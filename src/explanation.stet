@@ -61,7 +61,8 @@ pub fn summary(agency: Agency, wanted: Returns, changes: Changes, delayed: HeldB
       or agency.waiting.has(identity)
       or delayed.has(identity))
   )
-  filed = "{originals} original, {amended} amended, {canceled} canceled; {unchanged} unchanged and left out"
+  filed = "{originals} original, {amended} amended, {canceled} canceled; "
+    + "{unchanged} unchanged and left out"
   if agency.waiting.is_empty() { filed } else { "{filed}; {outstanding_counts(agency, delayed)}" }
 }
 

@@ -106,8 +106,8 @@ test "without --file-ahead, nothing more is filed until the notice arrives" with
   with_history(() => {
     expect refile().exit_code == 0
     expect run_command("{mode} acme table.csv") == refusal(
-      "submission 0002 of tax year 2026 is waiting for its notice; save that as acme/0002/notice.txt"
-        + ", or add --file-ahead to file what's safe now"
+      "submission 0002 of tax year 2026 is waiting for its notice; "
+        + "save that as acme/0002/notice.txt, or add --file-ahead to file what's safe now"
     )
     expect read_file("acme/0003/submission.txt") is none
   })
