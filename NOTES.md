@@ -1,11 +1,10 @@
 # Notes
 
 ## Open questions about the spec
-1. **Should a sheet mention a late rejection that isn't sent again?** Its list "Rejected last time"
-   and the words "Sent in place of the rejected original" still cover just the latest submission.
-   So if 0002 is rejected after 0003 was filed, and the table then drops or renames that payee, no
-   sheet mentions the rejection. The files don't show when a notice came, so the other choice is to
-   repeat such a rejection on every later sheet.
+1. **Should a run that's refused still save its notices?** Rule 6 says that nothing is written, so
+   it doesn't, and it says so. That includes a sound notice that leaves some records waiting, unless
+   the run has `--file-ahead`. So to put such a notice away, add that option, which may also file
+   something, or give the notice again with the rest of the answer.
 
 ## Rules that must always hold
 1. Nothing held back is lost: once every verdict is in, one more submission, if accepted, leaves the
@@ -24,6 +23,9 @@
 10. Whatever was filed before can still be brought to exactly my table's figures.
 11. A waiting record is never sent again, and I'm never told that the agency holds the table's
     figures while one is waiting.
+12. A notice given by `--notice` leads to the same submission and sheet as one that I put in place
+    by hand.
+13. A notice is only ever saved with the submission that it answers.
 
 ## Other rules
 - A rejected amendment or cancellation goes again as what it was, with the table's latest figures.
@@ -91,3 +93,18 @@
   cancellation shows the figures that it would remove once the waiting records are accepted.
 - If an identity's latest record was rejected, in any submission, the sheet gives the reason with
   its next record, whether that's sent or held back.
+- "Rejected last time" and "Sent in place of the rejected original" cover just the latest
+  submission.
+
+### Notices given by `--notice`
+- Each is saved under the first free name of notice.txt, notice-2.txt and so on, even in a gap. It's
+  read in that name's turn, on this run too.
+- One that the submission already has, byte for byte, isn't saved again and gets no `Saved` line.
+- One that gives the opposite verdict to another notice is refused and named, whatever its turn.
+- One that isn't text is refused as unsound, with 1. With `--first`, any notice is refused, and no
+  folder is made. A bad table is reported instead of a bad notice.
+- A notice that was lost can be put back this way.
+- A run that's refused for any reason saves none of its notices. Unless it's a dry run, standard
+  error ends with a line for each, which says so.
+- The notices are saved one at a time, each whole or not at all, before the new submission. If the
+  run is cut short, the same command finishes the job.
