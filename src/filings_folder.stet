@@ -9,7 +9,7 @@ import ./corrections { Conflict }
 import ./filing { Filing }
 import ./notice { Verdicts }
 import ./records { Mistake }
-import ./submission
+import ./submission { Header, Number }
 
 // The files don't show for sure what the agency holds.
 pub data BadHistory { message: Text }
@@ -23,15 +23,33 @@ pub fn place_of(folder: Path, number: Int) -> Path { "{folder}/{number.zero_pad(
 fn file_in(place: Path, name: Str) -> Path { "{place}/{name}" }
 fn file_of(folder: Path, number: Int, name: Str) -> Path { file_in(place_of(folder, number), name) }
 
-// Works out what the agency holds, from every submission and its notices. An empty history
-// has to be asked for, because naming the wrong folder would otherwise file every payee again.
-pub fn load(folder: Path, is_first: Bool) -> Agency {
+// A notice that was named on the command line. It's read once, so what's saved is what was checked.
+pub type Given { file: Path, text: Text, header: Header }
+
+pub fn read_given(file: Path) -> Given {
+  text = io.read(file).into_text() else fail BadHistory { message: "{file}: this isn't plain text" }
+  header = notice.header_of(text) catch Mistake(mistake) { fail bad_line(file, mistake) }
+  Given { file, text, header }
+}
+
+// The submission whose folder a notice goes in, and its name there.
+pub data Slot { number: Number, name: Text }
+
+// These are in the order in which they were given.
+pub type Incoming = Map<Slot, Given>
+
+pub data History { agency: Agency = Agency {}, incoming: Incoming = Map() }
+
+// Works out what the agency holds, from every submission and its notices, as if the given ones were
+// in place. An empty history has to be asked for, because naming the wrong folder would otherwise
+// file every payee again.
+pub fn load(folder: Path, is_first: Bool, take given: List<Given> = []) -> History {
   // The submissions are replayed from 0001 on, once each, and each starts where the last one ended.
-  claim before replay(start, from, number) {
+  claim before replay(start, from, number, _) {
     from == folder and number == replay.calls.size + 1 and is_replayed_so_far(start)
   }
 
-  claim if succeeds { replay never failed and is_replayed_so_far(result) }
+  claim if succeeds { replay never failed and is_replayed_so_far(result.agency) }
 
   // Those are all of the numbered names in the folder.
   claim if succeeds {
@@ -43,12 +61,13 @@ pub fn load(folder: Path, is_first: Bool) -> Agency {
     }
   }
 
-  claim if succeeds { result.can_accept_waiting() }
+  claim if succeeds { result.agency.can_accept_waiting() }
   claim if succeeds { is_first == (replay never called) }
 
   refuse_out_of_place(folder, folder, :top)
 
   numbered = io.list_names(folder).filter(name => is_numbered(name))
+  refuse_strays(folder, numbered, given)
   if numbered.is_empty() and not is_first {
     fail BadHistory {
       message: "{folder} has no submissions; if nothing was filed yet, use --first",
@@ -59,6 +78,7 @@ pub fn load(folder: Path, is_first: Bool) -> Agency {
     fail BadHistory { message: "{folder} has submissions already, so leave out --first" }
   }
 
+  incoming = find_slots(folder, given)
   var agency = Agency {}
   for index, name in numbered {
     invariant replay.calls.size == index and replay never failed and is_replayed_so_far(agency)
@@ -70,10 +90,32 @@ pub fn load(folder: Path, is_first: Bool) -> Agency {
       fail BadHistory { message: "{folder}: expected submission {expected} next, but found {name}" }
     }
 
-    agency = replay(agency, folder, index + 1)
+    agency = replay(agency, folder, index + 1, incoming)
   }
 
-  agency
+  History { agency, incoming }
+}
+
+// Fails if a notice answers a submission that isn't among these numbered folders.
+pub fn refuse_strays(folder: Path, numbered: [Text], given: [Given]) {
+  for one in given {
+    if not numbered.has(one.header.number.zero_pad(4)) {
+      fail BadHistory {
+        message: "{one.file}: this notice is for {one.header}, which {folder} doesn't have",
+      }
+    }
+  }
+}
+
+fn find_slots(folder: Path, take given: List<Given>) -> Incoming {
+  var incoming: Incoming = Map()
+  for one in take given {
+    number = one.header.number
+    name = free_notice_name(names_with(incoming, folder, number))
+    incoming[Slot { number, name }] = one
+  }
+
+  incoming
 }
 
 // This is what the latest `replay` gave, or before the first, an agency that holds nothing.
@@ -118,7 +160,7 @@ fn refuse_out_of_place(folder: Path, place: Path, level: Level) {
   }
 }
 
-fn replay(take agency: Agency, folder: Path, number: Int) -> Agency {
+fn replay(take agency: Agency, folder: Path, number: Int, incoming: Incoming) -> Agency {
   // The submission is the one in this numbered folder, and the verdicts are those of its notices.
   claim before Agency.answering(earlier, sent, _) {
     identical(earlier, old agency)
@@ -129,10 +171,11 @@ fn replay(take agency: Agency, folder: Path, number: Int) -> Agency {
   }
 
   claim before Agency.answering(_, sent, verdicts) {
-    last read_verdicts(place, names, answered) returned given
-      and place == place_of(folder, number)
-      and notice_names(place) returned names
-      and identical((answered, given), (sent, verdicts))
+    last read_verdicts(from, names, extra, answered) returned given
+      and from == folder
+      and last names_with(incoming, folder, number) returned found
+      and names == in_reading_order(found)
+      and identical((extra, answered, given), (incoming, sent, verdicts))
   }
 
   claim if succeeds {
@@ -154,9 +197,12 @@ fn replay(take agency: Agency, folder: Path, number: Int) -> Agency {
     fail BadHistory { message: "{sent_path}: this is {sent.header}, but it follows {latest}" }
   }
 
-  place = place_of(folder, number)
-  notices = notice_names(place)
-  verdicts = read_verdicts(place, notices, sent)
+  as_they_came = names_with(incoming, folder, number)
+  notices = in_reading_order(as_they_came)
+
+  // A given notice that fills a gap is read early, but it's the one to blame for a contradiction.
+  if notices != as_they_came { _ = read_verdicts(folder, as_they_came, incoming, sent) }
+  verdicts = read_verdicts(folder, notices, incoming, sent)
   agency.answering(sent, verdicts) catch e {
     fail BadHistory {
       message: match e {
@@ -165,7 +211,12 @@ fn replay(take agency: Agency, folder: Path, number: Int) -> Agency {
           + "nothing can be filed without it, even with --file-ahead"
         Conflict(conflict) => {
           is_one_notice = notices.size == 1 and verdicts.has(conflict.identity)
-          path = if is_one_notice { file_of(folder, number, notices[0]) } else { sent_path }
+          path = if is_one_notice {
+            source_of(folder, Slot { number, name: notices[0] }, incoming)
+          } else {
+            sent_path
+          }
+
           "{path}: the earlier filings rule out accepting the record for {conflict.identity}"
         }
       },
@@ -187,8 +238,25 @@ fn notice_names(place: Path) -> List<Text> {
   }
 
   further = io.list_names(place).filter(name => is_further_notice(name))
-  in_order = further.sorted_by(name => name.size)
+  in_order = in_reading_order(further)
   if io.exists(file_in(place, notice_file)) { [notice_file] + in_order } else { in_order }
+}
+
+fn in_reading_order(names: [Text]) -> List<Text> { names.sorted_by(name => (name.size, name[..])) }
+
+// Returns the names of a submission's notices, and then those that its incoming ones will have.
+fn names_with(incoming: Incoming, folder: Path, number: Int) -> List<Text> {
+  var names = notice_names(place_of(folder, number))
+  for slot, _ in incoming {
+    if slot.number == number { names.push_unique(slot.name) }
+  }
+
+  names
+}
+
+// The file to name in a message about this notice.
+fn source_of(folder: Path, slot: Slot, incoming: Incoming) -> Path {
+  incoming.get(slot)?.file else file_of(folder, slot.number, slot.name)
 }
 
 fn is_further_notice(name: Str) -> Bool {
@@ -196,12 +264,23 @@ fn is_further_notice(name: Str) -> Bool {
   not number.is_empty() and is_numbered(number)
 }
 
-fn read_verdicts(place: Path, names: [Text], sent: submission.Submission) -> Verdicts {
-  // Each of these files is read in turn, as a notice for this submission.
+fn read_verdicts(
+  folder: Path,
+  names: [Text],
+  incoming: Incoming,
+  sent: submission.Submission,
+) -> Verdicts {
+  // Each of these is read in turn, as a notice for this submission. It's the incoming one that will
+  // have that name, or else the file that does.
   claim before notice.parse(text, answered) {
     notice.parse.calls.size < names.size
       and identical(answered, sent)
-      and last io.read_text(file_in(place, names[notice.parse.calls.size])) returned text
+      and is_text_of(
+        folder,
+        Slot { number: sent.header.number, name: names[notice.parse.calls.size] },
+        incoming,
+        text,
+      )
   }
 
   claim if succeeds {
@@ -216,8 +295,13 @@ fn read_verdicts(place: Path, names: [Text], sent: submission.Submission) -> Ver
     invariant notice.parse.calls.size == at and notice.parse never failed
     invariant are_verdicts_so_far(verdicts)
 
-    path = file_in(place, name)
-    further = notice.parse(io.read_text(path), sent) catch Mistake(mistake) {
+    slot = Slot { number: sent.header.number, name }
+    path = source_of(folder, slot, incoming)
+    further = (if incoming.get(slot) is some(given) {
+      notice.parse(given.text, sent)
+    } else {
+      notice.parse(io.read_text(path), sent)
+    }) catch Mistake(mistake) {
       fail bad_line(path, mistake)
     }
 
@@ -229,6 +313,14 @@ fn read_verdicts(place: Path, names: [Text], sent: submission.Submission) -> Ver
   }
 
   verdicts
+}
+
+spec fn is_text_of(folder: Path, slot: Slot, incoming: Incoming, text: Str) -> Bool {
+  if incoming.get(slot) is some(given) {
+    text == given.text
+  } else {
+    last io.read_text(file_of(folder, slot.number, slot.name)) returned text
+  }
 }
 
 spec fn are_verdicts_so_far(verdicts: Verdicts) -> Bool {
@@ -244,16 +336,16 @@ pub fn refuse_waiting(folder: Path, agency: Agency) {
 
   number = agency.waiting.map((_, waiting) => waiting.sent_in).min() else return
   latest = agency.latest else panic("a waiting record was sent")
-  path = file_of(folder, number, free_notice_name(place_of(folder, number)))
+  path = file_of(folder, number, free_notice_name(notice_names(place_of(folder, number))))
   fail BadHistory {
-    message: "{submission.Header { ..latest, number }} is waiting for its notice; "
+    message: "{Header { ..latest, number }} is waiting for its notice; "
       + "save that as {path}, or add --file-ahead to file what's safe now",
   }
 }
 
 // Saving a notice over an earlier one would lose that one's verdicts.
-fn free_notice_name(place: Path) -> Text {
-  taken = Set.of(notice_names(place))
+fn free_notice_name(names: [Text]) -> Text {
+  taken = Set.of(names)
   var name: Text = notice_file, number = 1
   while taken.has(name) {
     number += 1

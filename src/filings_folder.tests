@@ -17,7 +17,7 @@ fn filing_for(agency: Agency, paid: Cents) -> Filing {
 fn file_amounts(count: Cents) {
   io.make_folders("acme")
   for paid in 1..=count {
-    next = filing_for(load("acme", is_first: paid == 1), paid)
+    next = filing_for(load("acme", is_first: paid == 1).agency, paid)
     add("acme", next, "sheet")
     io.save(file_of("acme", paid, notice_file), notice_for(next.text, _ => false))
   }
@@ -25,14 +25,14 @@ fn file_amounts(count: Cents) {
 
 test "the tenth submission is replayed after the ninth" {
   file_amounts(11)
-  expect load("acme", is_first: false).held == paying_ann(11)
+  expect load("acme", is_first: false).agency.held == paying_ann(11)
 }
 
 // In these two, the damage only shows in a listing with details, which `load` mustn't rely on.
 test "a submission isn't overlooked when a damaged disk can't look up its folder" {
   file_amounts(1)
   Fs.list_with_stat.answer_next(:ok([]))
-  expect load("acme", is_first: false).held == paying_ann(1)
+  expect load("acme", is_first: false).agency.held == paying_ann(1)
 }
 
 test "a renamed submission isn't overlooked on a damaged disk either" {
@@ -52,7 +52,7 @@ test "a link to other papers, or back to the folder, does no harm" {
   file_amounts(1)
   file_details.make_symlink(each("../letters", "nowhere", "."), "acme/link")
   io.make_folders("letters")
-  expect load("acme", is_first: false).held == paying_ann(1)
+  expect load("acme", is_first: false).agency.held == paying_ann(1)
 }
 
 test "notices are read in order of number, despite gaps, and other names are ignored" {
@@ -61,10 +61,73 @@ test "notices are read in order of number, despite gaps, and other names are ign
   others: List<Text> = ["notice-.txt", "notice-2.txt.bak", "notice-b.txt", "old-notice-2.txt"]
   for name in notices + others { io.save("acme/0001/{name}", "") }
   expect notice_names("acme/0001") == notices
-  expect free_notice_name("acme/0001") == "notice-3.txt"
+  expect free_notice_name(notices) == "notice-3.txt"
 
   io.remove("acme/0001/notice.txt")
   expect notice_names("acme/0001") == notices[1..]
+}
+
+// Files Ann, and gives no verdict.
+fn leave_waiting() {
+  file_amounts(1)
+  io.remove("acme/0001/notice.txt")
+}
+
+fn acceptance() -> Text {
+  notice_for(io.read_text("acme/0001/submission.txt"), _ => false)
+}
+
+fn rejection(reason: Str) -> Text {
+  notice_for(io.read_text("acme/0001/submission.txt"), _ => true).replace("NO MATCH", reason)
+}
+
+fn load_given(texts: [Text]) -> History {
+  var given = List<Given>()
+  for at, text in texts {
+    io.save("./ack-{at}", text)
+    given.push(read_given("./ack-{at}"))
+  }
+
+  load("acme", is_first: false, given: given)
+}
+
+test "a given notice counts without being saved" {
+  leave_waiting()
+  history = load_given([acceptance()])
+  expect history.agency.held == paying_ann(1) and history.agency.waiting.is_empty()
+  expect history.incoming.keys() == [Slot { number: 1, name: "notice.txt" }]
+  expect notice_names("acme/0001").is_empty()
+}
+
+test "given notices take the free names, and are read in those names' turns" {
+  (stored, names, reason) = each(
+    ("notice.txt", ["notice-2.txt", "notice-3.txt"], "STORED"),
+    ("notice-2.txt", ["notice.txt", "notice-3.txt"], "FIRST"),
+    ("notice-10.txt", ["notice.txt", "notice-2.txt"], "FIRST"),
+  )
+  leave_waiting()
+  io.save("acme/0001/{stored}", rejection("STORED"))
+  history = load_given([rejection("FIRST"), rejection("SECOND")])
+  expect history.incoming.keys().map(slot => slot.name[..]) == names
+  expect history.agency.rejected[ann()].reason == reason
+}
+
+test "a given notice is the one that's named for an opposite verdict, even in a gap" {
+  leave_waiting()
+  io.save("acme/0001/{each("notice.txt", "notice-2.txt")}", acceptance())
+  expect load_given([rejection("")]) fails BadHistory {
+    message: "./ack-0: an earlier notice has the opposite verdict on {ann()}",
+  }
+}
+
+test "a given notice is named if it accepts what the agency couldn't" {
+  file_amounts(1)
+  io.make_folders("acme/0002")
+  again = io.read_text("acme/0001/submission.txt").replace("H20260001", "H20260002")
+  io.save("acme/0002/submission.txt", again)
+  expect load_given([notice_for(again, _ => false)]) fails BadHistory {
+    message: "./ack-0: the earlier filings rule out accepting the record for {ann()}",
+  }
 }
 
 test "a submission never replaces the one that has its number" {
@@ -104,6 +167,6 @@ test "a history is only accepted if every submission in sight was replayed" (ext
   if is_any_left_out {
     expect load("acme", is_first: false) fails BadHistory { .. }
   } else {
-    expect load("acme", is_first: false).held == paying_ann(2)
+    expect load("acme", is_first: false).agency.held == paying_ann(2)
   }
 }

@@ -48,6 +48,7 @@ Payer is FromText {
 // makes a new folder and never replaces one. It never uses `io.list` or `io.walk`, which leave out
 // a name that a damaged disk can't look up.
 claim never uses files except [
+  io.read,
   io.read_text,
   io.list_names,
   io.exists,
@@ -78,7 +79,7 @@ fn run(options: Options) {
   claim before filing.prepare(agency, _, _) {
     if filings_folder.load called {
       last filings_folder.load(options.folder.path(), options.first) returned loaded
-        and identical(loaded, agency)
+        and identical(loaded.agency, agency)
     } else {
       options.dry_run
         and options.first
@@ -127,7 +128,7 @@ fn run(options: Options) {
   client = client_table.parse(io.read_text(options.table_file.path()))
   if options.dry_run {
     is_new = options.first and not io.exists(folder)
-    agency = if is_new { Agency {} } else { filings_folder.load(folder, options.first) }
+    agency = if is_new { Agency {} } else { filings_folder.load(folder, options.first).agency }
     if not options.file_ahead { filings_folder.refuse_waiting(folder, agency) }
     preview(agency, client, dropped)
     return
@@ -140,7 +141,7 @@ fn run(options: Options) {
   }
 
   _lock = io.lock("{folder}/")
-  agency = filings_folder.load(folder, options.first)
+  agency = filings_folder.load(folder, options.first).agency
   if not options.file_ahead { filings_folder.refuse_waiting(folder, agency) }
   prepared = filing.prepare(agency, client, dropped)
   next = prepared.filing else {

@@ -2,12 +2,15 @@
 import ./fixed_width
 import ./layout
 import ./records { Change, Identity, Mistake }
-import ./submission { Submission }
+import ./submission { Header, Submission }
 
 pub type Verdict = accepted | rejected(reason: Text)
 
 // A record that has no verdict is waiting.
 pub type Verdicts = Map<Identity, Verdict>
+
+// Returns the submission that a notice says it answers.
+pub fn header_of(text: Str) -> Header { submission.parse_header(fixed_width.lines(text), "N") }
 
 // Reads a notice for `sent`. It may quote each of those records once, and no others, so that a
 // line that's cut short, or that answers another submission, can't pass for an acceptance.
