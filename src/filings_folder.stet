@@ -359,6 +359,13 @@ fn bad_line(path: Path, mistake: Mistake) -> BadHistory {
   BadHistory { message: "{path}:{mistake.line}: {mistake.message}" }
 }
 
+// Returns where it was saved. This fails if the name is taken.
+pub fn save_notice(folder: Path, slot: Slot, given: Given) -> Path {
+  path = file_of(folder, slot.number, slot.name)
+  io.save_new(path, given.text)
+  path
+}
+
 // Both files appear at once, in a new folder. This fails if the number is taken.
 pub fn add(folder: Path, next: Filing, sheet: Str) {
   claim before file_trees.save_tree_with(place, options, _) {

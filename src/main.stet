@@ -1,4 +1,4 @@
-// refile [--first] [--dry-run] [--file-ahead] [--drop-payer TIN]... FOLDER TABLE
+// refile [--first] [--dry-run] [--file-ahead] [--drop-payer TIN]... [--notice FILE]... FOLDER TABLE
 //
 // Compares a client's table with the filings in a folder, and adds the next submission to it.
 import cli
@@ -12,24 +12,26 @@ import ./client_table { BadTable, ClientTable }
 import ./dropped_payers { WrongPayers }
 import ./explanation
 import ./filing { CannotFile }
-import ./filings_folder { BadHistory }
+import ./filings_folder { BadHistory, History }
 import ./records { Tin }
 
 // Writes the correction records that bring the agency into agreement with a client's table.
 data Options {
-  folder: cli.File,      // the client's submissions and notices for one tax year
-  table_file: cli.File,  // the client's current figures, as CSV
-  first: Bool,           // start a folder: nothing has been filed for this client and year
-  dry_run: Bool,         // print the explanation sheet, and write nothing
-  file_ahead: Bool,      // file what's safe now, though some records have no verdict yet
-  dropped: List<Payer>,  // cancel all of this payer's returns, as the table has no row for it
+  folder: cli.File,         // the client's submissions and notices for one tax year
+  table_file: cli.File,     // the client's current figures, as CSV
+  first: Bool,              // start a folder: nothing has been filed for this client and year
+  dry_run: Bool,            // print the explanation sheet, and write nothing
+  file_ahead: Bool,         // file what's safe now, though some records have no verdict yet
+  dropped: List<Payer>,     // cancel all of this payer's returns, as the table has no row for it
+  notices: List<cli.File>,  // save this notice with the submission that it answers, and count it
 }
 
 Options is cli.Cli {
   folder as "FOLDER",
   table_file as "TABLE",
   dry_run as "-n --dry-run",
-  dropped as "--drop-payer TIN"
+  dropped as "--drop-payer TIN",
+  notices as "--notice FILE"
 }
 
 // A payer on the command line, whose TIN is written as in the table.
@@ -44,9 +46,9 @@ Payer is FromText {
   fn read(text: Str) -> Payer? { Payer { tin: try cells.tin(text) } }
 }
 
-// The program reads, locks, syncs and makes folders. Its only way to write a file is `add`, which
-// makes a new folder and never replaces one. It never uses `io.list` or `io.walk`, which leave out
-// a name that a damaged disk can't look up.
+// The program reads, locks, syncs and makes folders. Its only ways to write a file are `add` and
+// `save_notice`, which never replace one. It never uses `io.list` or `io.walk`, which leave out a
+// name that a damaged disk can't look up.
 claim never uses files except [
   io.read,
   io.read_text,
@@ -57,16 +59,20 @@ claim never uses files except [
   io.sync,
   io.make_folders,
   filings_folder.add,
+  filings_folder.save_notice,
 ]
 
 claim never uses filings_folder.add except [run]
+claim never uses filings_folder.save_notice except [run]
 
 const refused: u8 = 1
 const file_error: u8 = 2
 
 fn run(options: Options) {
   claim if options.dry_run {
-    filings_folder.add never called and io.make_folders never called
+    filings_folder.add never called
+      and filings_folder.save_notice never called
+      and io.make_folders never called
   }
 
   // What's prepared, in a dry run too, comes from the table and the folder that were named.
@@ -126,24 +132,32 @@ fn run(options: Options) {
   folder = options.folder.path()
   dropped = options.dropped.map(payer => payer.tin)
   client = client_table.parse(io.read_text(options.table_file.path()))
+  given = options.notices.map(file => filings_folder.read_given(file.path()))
+  is_new = options.first and not io.exists(folder)
+  if is_new { filings_folder.refuse_strays(folder, [], given) }
   if options.dry_run {
-    is_new = options.first and not io.exists(folder)
-    agency = if is_new { Agency {} } else { filings_folder.load(folder, options.first).agency }
-    if not options.file_ahead { filings_folder.refuse_waiting(folder, agency) }
-    preview(agency, client, dropped)
+    history = if is_new { History {} } else { filings_folder.load(folder, options.first, given) }
+    if not options.file_ahead { filings_folder.refuse_waiting(folder, history.agency) }
+    preview(history.agency, client, dropped)
     return
   }
 
   if options.first {
     // `prepare` would refuse the same payers, but by then there'd be an empty folder.
-    if not io.exists(folder) { dropped_payers.check(Map(), client.wanted, dropped) }
+    if is_new { dropped_payers.check(Map(), client.wanted, dropped) }
     io.make_folders(folder)
   }
 
   _lock = io.lock("{folder}/")
-  agency = filings_folder.load(folder, options.first).agency
+  History { agency, incoming } = filings_folder.load(folder, options.first, given)
   if not options.file_ahead { filings_folder.refuse_waiting(folder, agency) }
   prepared = filing.prepare(agency, client, dropped)
+
+  // Nothing is refused from here on. The notices go first, since the submission relies on them.
+  for slot, notice in take incoming {
+    Console.print("Saved {filings_folder.save_notice(folder, slot, notice)}")
+  }
+
   next = prepared.filing else {
     // A run that was cut short may have saved a submission without syncing it. Once it's said to be
     // waiting it may be sent, so it has to outlast a power cut.
@@ -186,7 +200,7 @@ fn main() -> u8 {
 
   options = cli.read<Options>("refile") catch e { return cli.report(e) }
   run(options) catch failure {
-    return match failure {
+    exit_code = match failure {
       BadTable(bad) => {
         for mistake in bad.mistakes {
           _ = report(refused, "{options.table_file.path()}:{mistake.line}: {mistake.message}")
@@ -203,6 +217,12 @@ fn main() -> u8 {
       io.Error(e) => report(file_error, e.unquoted())
       error.Error(e) => report(file_error, "couldn't save the submission: {e.detail()}")
     }
+
+    if exit_code == refused and not options.dry_run {
+      for file in options.notices { _ = report(refused, "{file.path()} wasn't saved") }
+    }
+
+    return exit_code
   }
 
   0

@@ -15,11 +15,14 @@ fn with_tool(scene: fn()) {
 
 fn contents(path: Str) -> Text { read_file(path) else panic("there's no {path}") }
 
-// Has the agency answer a submission, and reject the records that contain `rejected`.
-fn answer(number: Str, rejected: Str? = none) {
+// The agency's answer to a submission, which rejects the records that contain `rejected`.
+fn answer_to(number: Str, rejected: Str? = none) -> Text {
   sent = contents("acme/{number}/submission.txt")
-  notice = notice_for(sent, line => rejected is some(text) and line.contains(text))
-  write_file("acme/{number}/notice.txt", notice)
+  notice_for(sent, line => rejected is some(text) and line.contains(text))
+}
+
+fn answer(number: Str, rejected: Str? = none) {
+  write_file("acme/{number}/notice.txt", answer_to(number, rejected))
 }
 
 fn refile() -> CommandResult { run_command("acme table.csv") }
@@ -580,6 +583,176 @@ test "two runs that file ahead at once don't send a record twice" with scenarios
   with_bob_waiting(() => {
     write_file("other.csv", table_of([ann_row, bob_row, dee_row]))
     check_concurrent("--file-ahead acme table.csv", "--file-ahead acme other.csv")
+  })
+}
+
+// Files Ann, Bob and Cy, and downloads their acceptance as ack.txt.
+fn with_download(scene: fn()) {
+  with_tool(() => {
+    write_file("table.csv", table_of([ann_row, bob_row, dunn_row]))
+    expect file_first().exit_code == 0
+    write_file("ack.txt", answer_to("0001"))
+    scene()
+  })
+}
+
+// Files Dee too, with 0001 still waiting. Downloads a.txt, which rejects Cy, and b.txt, for Dee.
+fn with_two_downloads(scene: fn()) {
+  with_download(() => {
+    write_file("table.csv", table_of([ann_row, bob_row, dunn_row, dee_row]))
+    expect file_ahead().exit_code == 0
+    write_file("a.txt", answer_to("0001", rejected: "CY").replace("\n", "\r\n"))
+    write_file("b.txt", answer_to("0002"))
+    scene()
+  })
+}
+
+const agreed = "Nothing to file: the agency holds the table's figures.\n"
+
+test "a given notice is saved and counted, whether or not there's anything to file" with scenarios {
+  with_download(() => {
+    write_file("ack (3).txt", answer_to("0001"))
+    write_file("table.csv", table_of([ann_row, bob_row.replace("2500.00", "2500.50"), dunn_row]))
+    expect run_command("--notice 'ack (3).txt' acme table.csv") == CommandResult {
+      stdout: "Saved acme/0001/notice.txt\n"
+        + "Wrote acme/0002: 0 original, 1 amended, 0 canceled; 2 unchanged and left out\n",
+    }
+
+    expect contents("acme/0001/notice.txt") == answer_to("0001")
+    expect contents("ack (3).txt") == answer_to("0001")
+
+    write_file("downloads/reply", answer_to("0002"))
+    expect run_command("--notice downloads/reply acme table.csv")
+      == CommandResult { stdout: "Saved acme/0002/notice.txt\n{agreed}" }
+    expect refile() == CommandResult { stdout: agreed }
+  })
+}
+
+test "several notices are saved byte for byte, in the order given" with scenarios {
+  with_two_downloads(() => {
+    expect run_command("--notice b.txt --notice a.txt acme table.csv") == CommandResult {
+      stdout: "Saved acme/0002/notice.txt\nSaved acme/0001/notice.txt\n"
+        + "Wrote acme/0003: 1 original, 0 amended, 0 canceled; 3 unchanged and left out\n",
+    }
+
+    expect contents("acme/0001/notice.txt") == contents("a.txt")
+    expect contents("acme/0002/notice.txt") == contents("b.txt")
+  })
+}
+
+test "a dry run counts a given notice, and saves nothing" with scenarios {
+  with_download(() => {
+    before = every_file()
+    expect run_command("--dry-run --notice ack.txt acme table.csv")
+      == CommandResult { stdout: agreed }
+    expect every_file() == before
+    expect file_ahead().stdout == "Nothing to file yet: 3 waiting, 0 held back.\n"
+  })
+}
+
+test "a further part is saved beside the first, and never over it" with scenarios {
+  with_download(() => {
+    answer_part("notice.txt", "ANN", "A")
+    first = contents("acme/0001/notice.txt")
+    expect run_command("--notice ack.txt acme table.csv").stdout
+      == "Saved acme/0001/notice-2.txt\n{agreed}"
+    expect contents("acme/0001/notice.txt") == first
+  })
+}
+
+test "a notice that was lost can be put back" with scenarios {
+  with_history(() => {
+    expect refile().exit_code == 0
+    answer("0002")
+    scenarios.main_host().edit_disk(disk => _ = disk.files.swap_remove("acme/0001/notice.txt"))
+    write_file("ack.txt", answer_to("0001"))
+    expect run_command("--notice ack.txt acme table.csv").stdout
+      == "Saved acme/0001/notice.txt\n{agreed}"
+  })
+}
+
+table Flaw      | message: Str {
+  other_client  | ":2: this record isn't in the submission"
+  other_figures | ":3: this record isn't in the submission"
+  other_year    | ":1: this notice is for submission 0001 of tax year 2025, not submission 0001 of"
+  unsent        | ": this notice is for submission 0007 of tax year 2026, which acme doesn't have"
+  opposite      | ": an earlier notice has the opposite verdict on BOB RAY"
+  cut_short     | ":2: the amount paid isn't valid"
+  submission    | ":1: expected a header: N,"
+  empty         | ":1: the file is empty"
+  binary        | ": this isn't plain text"
+}
+
+fn flawed_notice(flaw: Flaw) -> List<u8> {
+  sound = answer_to("0001")
+  text: Text = match flaw {
+    :other_client => "N20260001\nA{original("Z1", "200000077", "ZED ORR", 90_000, 0)}\n"
+    :other_figures => sound.replace("250000", "250001")
+    :other_year => sound.replace("N2026", "N2025")
+    :unsent => sound.replace("N20260001", "N20260007")
+    :opposite => answer_to("0001", rejected: "BOB")
+    :cut_short => sound[..200]
+    :submission => contents("acme/0001/submission.txt")
+    :empty => ""
+    :binary => return concat([sound.bytes, [0xff]])
+  }
+
+  text.into_bytes()
+}
+
+test "a notice that doesn't fit is named, and not even a good one is saved" with scenarios {
+  flaw = each(Flaw.all)
+  with_download(() => {
+    write_file("bad.txt", flawed_notice(flaw))
+    command = "--file-ahead --notice ack.txt --notice bad.txt acme table.csv"
+    complaint = refused_with("--dry-run {command}")
+    expect complaint.starts_with("refile: bad.txt{flaw.message}") and complaint.lines().size == 1
+    expect refused_with(command)
+      == "{complaint}refile: ack.txt wasn't saved\nrefile: bad.txt wasn't saved\n"
+    expect file_ahead().stdout == "Nothing to file yet: 3 waiting, 0 held back.\n"
+  })
+}
+
+test "a folder with no submissions takes no notice, and isn't made for one" with scenarios {
+  mode = each("", "--dry-run")
+  (option, folder) = each(("--first", "new"), ("--first", "acme/letters"), ("", "acme/letters"))
+  with_download(() => {
+    expect refused_with("{mode} {option} --notice ack.txt {folder} table.csv").starts_with(
+      "refile: ack.txt: this notice is for submission 0001 of tax year 2026, "
+        + "which {folder} doesn't have\n"
+    )
+    expect run_command("new table.csv").stderr.contains("no such file or folder")
+  })
+}
+
+test "a notice that can't be read exits with 2, and nothing is saved" with scenarios {
+  file = each("nope.txt", "acme/letters")
+  with_download(() => {
+    before = every_file()
+    outcome = run_command("--notice ack.txt --notice {file} acme table.csv")
+    expect outcome.exit_code == 2 and outcome.stderr.starts_with("refile: {file}: ")
+    expect every_file() == before
+  })
+}
+
+test "a run that's refused for its table saves no notice" with scenarios {
+  table_text = each(
+    table_of([ann_row.replace("Ann Lee", "#N/A")]),
+    table_of([ann_row.replace("2026", "2027")]),
+    table_of([]),
+  )
+  with_download(() => {
+    write_file("table.csv", table_text)
+    expect refused_with("--notice ack.txt acme table.csv").ends_with("ack.txt wasn't saved\n")
+  })
+}
+
+test "a notice that leaves records waiting is only saved with --file-ahead" with scenarios {
+  with_two_downloads(() => {
+    expect refused_with("--notice b.txt acme table.csv")
+      .ends_with("add --file-ahead to file what's safe now\nrefile: b.txt wasn't saved\n")
+    expect run_command("--file-ahead --notice b.txt acme table.csv").stdout
+      == "Saved acme/0002/notice.txt\nNothing to file yet: 3 waiting, 0 held back.\n"
   })
 }
 
