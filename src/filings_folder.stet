@@ -24,7 +24,12 @@ fn file_in(place: Path, name: Str) -> Path { "{place}/{name}" }
 fn file_of(folder: Path, number: Int, name: Str) -> Path { file_in(place_of(folder, number), name) }
 
 // A notice that was named on the command line. It's read once, so what's saved is what was checked.
-pub type Given { file: Path, text: Text, header: Header }
+pub type Given {
+  file: Path,
+  text: Text,
+  header: Header,
+  is_stored: Bool = false,  // its submission's folder has this very text already
+}
 
 pub fn read_given(file: Path) -> Given {
   text = io.read(file).into_text() else fail BadHistory { message: "{file}: this isn't plain text" }
@@ -107,12 +112,16 @@ pub fn refuse_strays(folder: Path, numbered: [Text], given: [Given]) {
   }
 }
 
+// A notice that's given again keeps its slot, so a run that was cut short can just be repeated.
 fn find_slots(folder: Path, take given: List<Given>) -> Incoming {
   var incoming: Incoming = Map()
   for one in take given {
+    if incoming.any((_, earlier) => earlier.text == one.text) { continue }
     number = one.header.number
-    name = free_notice_name(names_with(incoming, folder, number))
-    incoming[Slot { number, name }] = one
+    place = place_of(folder, number)
+    twin = notice_names(place).first_where(name => io.read_text(file_in(place, name)) == one.text)
+    slot = Slot { number, name: twin else free_notice_name(names_with(incoming, folder, number)) }
+    incoming[slot] = Given { ..one, is_stored: twin is not none }
   }
 
   incoming
@@ -359,9 +368,16 @@ fn bad_line(path: Path, mistake: Mistake) -> BadHistory {
   BadHistory { message: "{path}:{mistake.line}: {mistake.message}" }
 }
 
-// Returns where it was saved. This fails if the name is taken.
-pub fn save_notice(folder: Path, slot: Slot, given: Given) -> Path {
+// Returns where it was saved, or none if it was there already. It never replaces a file.
+pub fn save_notice(folder: Path, slot: Slot, given: Given) -> Path? {
   path = file_of(folder, slot.number, slot.name)
+  if given.is_stored {
+    // A run that was cut short may have saved it without syncing it.
+    io.sync(path)
+    io.sync_parent(path)
+    return none
+  }
+
   io.save_new(path, given.text)
   path
 }

@@ -155,7 +155,8 @@ fn run(options: Options) {
 
   // Nothing is refused from here on. The notices go first, since the submission relies on them.
   for slot, notice in take incoming {
-    Console.print("Saved {filings_folder.save_notice(folder, slot, notice)}")
+    saved = filings_folder.save_notice(folder, slot, notice)
+    if saved is some(path) { Console.print("Saved {path}") }
   }
 
   next = prepared.filing else {

@@ -756,6 +756,41 @@ test "a notice that leaves records waiting is only saved with --file-ahead" with
   })
 }
 
+test "a notice that's given again is only saved once" with scenarios {
+  again = each("ack.txt", "copy.txt", "acme/0001/notice.txt")
+  with_download(() => {
+    write_file("copy.txt", contents("ack.txt"))
+    expect run_command("--notice ack.txt --notice copy.txt --notice ack.txt acme table.csv")
+      == CommandResult { stdout: "Saved acme/0001/notice.txt\n{agreed}" }
+
+    before = every_file()
+    expect not before.has("acme/0001/notice-2.txt")
+    expect run_command("--notice {again} acme table.csv") == CommandResult { stdout: agreed }
+    expect every_file() == before
+  })
+}
+
+test "whatever fails, a notice is saved whole or not at all" with scenarios {
+  with_download(() => check_all_or_nothing("--notice ack.txt acme table.csv"))
+}
+
+// Some notices may be saved without the submission. A dry run that's given them can't tell.
+test "a run with notices that's cut short is finished by the same command" with scenarios {
+  command = "--file-ahead --notice b.txt --notice a.txt acme table.csv"
+  with_two_downloads(() => check_all_or_nothing(command, reads: ["--dry-run {command}"]))
+}
+
+test "two runs that give notices at once don't overwrite or contradict each other" with scenarios {
+  other = each("ack.txt", "a.txt", "part.txt")
+  with_two_downloads(() => {
+    write_file("part.txt", contents("ack.txt").lines()[..2].join("\n"))
+    check_concurrent(
+      "--file-ahead --notice ack.txt acme table.csv",
+      "--file-ahead --notice {other} acme table.csv",
+    )
+  })
+}
+
 test "a malformed TIN is a wrong argument" with scenarios {
   tin = each("11000000", "11000-0002", "ACME", "''")
   with_history(() => {
