@@ -914,7 +914,12 @@ fn mend_overwithheld(edit rows: Map<Slot, Row>, command: Str) {
 }
 
 // The command is refused until it names each payer that's left out. Returns the one that does.
-fn name_left_out_payers(held: Map<Text, Text>, wanted: Map<Text, Text>, command: Str) -> Text {
+fn name_left_out_payers(
+  held: Map<Text, Text>,
+  wanted: Map<Text, Text>,
+  command: Str,
+  unsaved: Str,
+) -> Text {
   var expected = "", options = ""
   for payer in ["110000000", "110000001"] {
     count = held.count((identity, _) => identity.starts_with(payer))
@@ -923,7 +928,7 @@ fn name_left_out_payers(held: Map<Text, Text>, wanted: Map<Text, Text>, command:
     options.add("--drop-payer {payer} ")
   }
 
-  if not expected.is_empty() { expect refused_with(command) == expected }
+  if not expected.is_empty() { expect refused_with(command) == expected + unsaved }
   options + command
 }
 
@@ -933,16 +938,22 @@ type Model {
   filed: Int = 0,
   waiting: List<Sent> = [],
   rejected: List<Rejection> = [],
-  saved: Map<Text, Text> = Map(),  // the files that must never change
+  saved: Map<Text, Text> = Map(),      // the files that must never change
+  uses_option: Bool = false,           // notices are given by --notice, and not put in place
+  downloads: Map<Text, Text> = Map(),  // the next run's notices, and where each belongs
 }
 
 // Runs the command on the table as it stands, and checks all that it writes and prints.
 fn Model.refile(edit self, is_ahead: Bool) {
   plain = if @filed == 0 { "--first acme table.csv" } else { "acme table.csv" }
   mend_overwithheld(edit @rows, plain)
+  downloads = replace(edit @downloads, Map())
+  given = downloads.map((file, _) => "--notice {file} ").join("") + plain
+  saved = downloads.map((_, path) => "Saved {path}\n").join("")
+  unsaved = downloads.map((file, _) => "refile: {file} wasn't saved\n").join("")
   wanted = model_returns(@rows)
   write_file("table.csv", model_table(@rows))
-  if not @waiting.is_empty() { expect refused_with(plain).contains("add --file-ahead") }
+  if not @waiting.is_empty() { expect refused_with(given).contains("add --file-ahead") }
 
   expected = accepting(@held, @waiting.map(sent => copy sent.record))
   needed = model_needed(expected, wanted)
@@ -961,18 +972,18 @@ fn Model.refile(edit self, is_ahead: Bool) {
     held_back,
   }
 
-  command =
-    name_left_out_payers(expected, wanted, if is_ahead { "--file-ahead {plain}" } else { plain })
+  allowed = if is_ahead { "--file-ahead {given}" } else { given }
+  command = name_left_out_payers(expected, wanted, allowed, unsaved)
   outcome = run_command(command)
   place = "acme/{number.zero_pad(4)}"
   if sent.is_empty() {
-    expect outcome == CommandResult { stdout: "{facts.nothing_to_file()}\n" }
+    expect outcome == CommandResult { stdout: "{saved}{facts.nothing_to_file()}\n" }
     expect read_file("{place}/submission.txt") is none
     facts.expect_empty_preview(run_command("--dry-run {command}").stdout)
     return
   }
 
-  expect outcome == CommandResult { stdout: "Wrote {place}: {facts.summary()}\n" }
+  expect outcome == CommandResult { stdout: "{saved}Wrote {place}: {facts.summary()}\n" }
   text = contents("{place}/submission.txt")
   expect text.lines().filter(is_record).map(record => copy record) == sent
   expect_totals(text)
@@ -1017,15 +1028,18 @@ fn Model.answer(edit self, rejected: u8, late: u8) {
     start = "acme/{number.zero_pad(4)}/notice"
     earlier = @saved.count((path, _) => path.starts_with(start))
     path = if earlier == 0 { "{start}.txt" } else { "{start}-{earlier + 1}.txt" }
-    write_file(path, notice)
     @saved[path] = notice
+    file = if @uses_option { "ack-{@saved.size}" } else { path }
+    if @uses_option { @downloads[file] = path }
+    write_file(file, notice)
+    @saved[file] = notice
   }
 }
 
 // `late` has the verdicts that the agency puts off in each round. With none, it's never filed
 // ahead.
-fn play(season: [Round], late: [u8] = []) {
-  var model = Model {}
+fn play(season: [Round], late: [u8] = [], uses_option: Bool = false) {
+  var model = Model { uses_option }
   for at, round in season {
     for (slot, edited) in round.edits {
       if edited is some(row) { model.rows[slot] = row } else { _ = model.rows.swap_remove(slot) }
@@ -1040,6 +1054,7 @@ fn play(season: [Round], late: [u8] = []) {
   model.refile(is_ahead: false)
   model.answer(rejected: 0, late: 0)
   expect model.held == model_returns(model.rows)
+  if uses_option { model.refile(is_ahead: false) }  // This puts the last notice away.
   for path, text in model.saved { expect contents(path) == text }
 }
 
@@ -1053,6 +1068,24 @@ test "a season of filing ahead agrees with the model, whenever the verdicts come
   late: [u8; 6],
 ) with scenarios {
   with_tool(() => play(season, late))
+}
+
+fn folder_after(season: [Round], late: [u8], uses_option: Bool) -> Map<Text, List<u8>> {
+  var files = Map<Text, List<u8>>()
+  with_tool(() => {
+    play(season, late, uses_option)
+    files = every_file().filter((path, _) => path.starts_with("acme/"))
+  })
+
+  files
+}
+
+test "a season with --notice leaves the very same folder as one by hand" (
+  season: Season,
+  late: [u8; 6],
+) with scenarios {
+  expect folder_after(season, late, uses_option: true)
+    == folder_after(season, late, uses_option: false)
 }
 
 // Generated seasons seldom take one account through all of these.

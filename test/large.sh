@@ -25,7 +25,9 @@ accept 0001
 
 make_table 2
 "$PROGRAM" firm table.csv | grep -F '20000 original, 20000 amended, 20000 canceled; 160000 unchanged'
-accept 0002
+sed -n 's/^H/N/p; s/^[OAC]/A&/p' firm/0002/submission.txt > ack.txt
+"$PROGRAM" --notice ack.txt firm table.csv | grep -Fx 'Saved firm/0002/notice.txt'
+cmp ack.txt firm/0002/notice.txt
 "$PROGRAM" firm table.csv | grep -F 'Nothing to file'
 
 head -n 1 table.csv > empty.csv

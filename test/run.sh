@@ -39,3 +39,13 @@ code=0
 test "$code" = 1
 grep -F 'its 2 returns, add --drop-payer 110000001' err
 "$PROGRAM" --drop-payer 11-0000001 acme empty.csv | grep -F '0 original, 0 amended, 2 canceled'
+
+# The limits have to allow each notice, wherever it was downloaded.
+mkdir downloads
+sed -n 's/^H/N/p; /ANN LEE/s/^/A/p' acme/0003/submission.txt > 'ack (3).txt'
+sed -n 's/^H/N/p; /BOB RAY/s/^/A/p' acme/0003/submission.txt > downloads/reply
+"$PROGRAM" --notice 'ack (3).txt' acme --notice="$PWD/downloads/reply" empty.csv > out
+test "$(head -n 2 out | tr '\n' ' ')" = 'Saved acme/0003/notice.txt Saved acme/0003/notice-2.txt '
+cmp 'ack (3).txt' acme/0003/notice.txt
+cmp downloads/reply acme/0003/notice-2.txt
+test "$("$PROGRAM" --notice downloads/reply acme empty.csv)" = "$(tail -n 1 out)"
