@@ -119,7 +119,10 @@ fn find_slots(folder: Path, take given: List<Given>) -> Incoming {
     if incoming.any((_, earlier) => earlier.text == one.text) { continue }
     number = one.header.number
     place = place_of(folder, number)
-    twin = notice_names(place).first_where(name => io.read_text(file_in(place, name)) == one.text)
+    twin = notice_names(place).first_where(name => {
+      not incoming.has(Slot { number, name }) and io.read_text(file_in(place, name)) == one.text
+    })
+
     slot = Slot { number, name: twin else free_notice_name(names_with(incoming, folder, number)) }
     incoming[slot] = Given { ..one, is_stored: twin is not none }
   }

@@ -81,15 +81,17 @@ fn rejection(reason: Str) -> Text {
   notice_for(io.read_text("acme/0001/submission.txt"), _ => true).replace("NO MATCH", reason)
 }
 
-fn load_given(texts: [Text]) -> History {
+fn download(texts: [Text]) -> List<Given> {
   var given = List<Given>()
   for at, text in texts {
     io.save("./ack-{at}", text)
     given.push(read_given("./ack-{at}"))
   }
 
-  load("acme", is_first: false, given: given)
+  given
 }
+
+fn load_given(texts: [Text]) -> History { load("acme", is_first: false, given: download(texts)) }
 
 test "a given notice counts without being saved" {
   leave_waiting()
@@ -110,6 +112,22 @@ test "given notices take the free names, and are read in those names' turns" {
   history = load_given([rejection("FIRST"), rejection("SECOND")])
   expect history.incoming.keys().map(slot => slot.name[..]) == names
   expect history.agency.rejected[ann()].reason == reason
+}
+
+test "a given notice isn't dropped if another is put in its slot by hand during the run" {
+  file_amounts(1)
+  texts = ["{acceptance()}\n", "{acceptance()}\n\n"]
+  given = download(texts)
+
+  // The second appears once the first has been given its name, which takes two listings.
+  io.save("acme/0001/notice-2.txt", texts[1])
+  for _ in 0..2 { Fs.list.answer_next(:ok([])) }
+  incoming = find_slots("acme", given)
+  expect incoming.map((_, one) => copy one.text) == texts
+
+  taken = Slot { number: 1, name: "notice-2.txt" }
+  expect save_notice("acme", taken, incoming[taken]) fails io.Error { reason: :exists, .. }
+  expect io.read_text("acme/0001/notice-2.txt") == texts[1]
 }
 
 test "a given notice is the one that's named for an opposite verdict, even in a gap" {
