@@ -32,9 +32,15 @@ pub type Given {
 }
 
 pub fn read_given(file: Path) -> Given {
+  claim if succeeds { result.is_from(file) }
+
   text = io.read(file).into_text() else fail BadHistory { message: "{file}: this isn't plain text" }
   header = notice.header_of(text) catch Mistake(mistake) { fail bad_line(file, mistake) }
   Given { file, text, header }
+}
+
+pub spec fn Given.is_from(self, file: Path) -> Bool {
+  any io.read(path) returned contents { path == file and contents == @text.bytes }
 }
 
 // The submission whose folder a notice goes in, and its name there.
@@ -42,6 +48,26 @@ pub data Slot { number: Number, name: Text }
 
 // These are in the order in which they were given.
 pub type Incoming = Map<Slot, Given>
+
+// This text was read, without a mistake, as a notice for the submission in that numbered folder.
+pub spec fn Given.answers(self, folder: Path, number: Int) -> Bool {
+  any notice.parse(text, sent) returned _ {
+    text == @text and sent.header.number == number and any submission.parse(stored) returned own {
+      identical(own, sent)
+        and io.read_text(file_of(folder, number, submission_file)) returned stored
+    }
+  }
+}
+
+// Each given text is incoming, and no other is.
+pub spec fn are_the_same_notices(incoming: Incoming, given: [Given]) -> Bool {
+  (every one in given {
+    any _, other in incoming { other.text == one.text }
+  })
+    and every _, other in incoming {
+      any one in given { other.text == one.text }
+    }
+}
 
 pub data History { agency: Agency = Agency {}, incoming: Incoming = Map() }
 
@@ -52,6 +78,13 @@ pub fn load(folder: Path, is_first: Bool, take given: List<Given> = []) -> Histo
   // The submissions are replayed from 0001 on, once each, and each starts where the last one ended.
   claim before replay(start, from, number, _) {
     from == folder and number == replay.calls.size + 1 and is_replayed_so_far(start)
+  }
+
+  // The given notices are the ones that were counted, and each answers the submission of its slot.
+  claim if succeeds {
+    are_the_same_notices(result.incoming, old given)
+      and (every replay(_, _, _, counted) returned _ { identical(counted, result.incoming) })
+      and every slot, one in result.incoming { one.answers(folder, slot.number) }
   }
 
   claim if succeeds { replay never failed and is_replayed_so_far(result.agency) }
@@ -88,6 +121,11 @@ pub fn load(folder: Path, is_first: Bool, take given: List<Given> = []) -> Histo
   for index, name in numbered {
     invariant replay.calls.size == index and replay never failed and is_replayed_so_far(agency)
     invariant agency.can_accept_waiting()
+    invariant every replay(_, _, _, counted) returned _ { identical(counted, incoming) }
+    invariant every slot, one in incoming {
+      slot.number > index or one.answers(folder, slot.number)
+    }
+
     invariant every i in 0..index { numbered[i] == zero_padded(i + 1, 4) }
 
     expected = (index + 1).zero_pad(4)
@@ -103,6 +141,8 @@ pub fn load(folder: Path, is_first: Bool, take given: List<Given> = []) -> Histo
 
 // Fails if a notice answers a submission that isn't among these numbered folders.
 pub fn refuse_strays(folder: Path, numbered: [Text], given: [Given]) {
+  claim succeeds == every one in given { numbered.has(zero_padded(one.header.number, 4)) }
+
   for one in given {
     if not numbered.has(one.header.number.zero_pad(4)) {
       fail BadHistory {
@@ -114,8 +154,20 @@ pub fn refuse_strays(folder: Path, numbered: [Text], given: [Given]) {
 
 // A notice that's given again keeps its slot, so a run that was cut short can just be repeated.
 fn find_slots(folder: Path, take given: List<Given>) -> Incoming {
+  claim if succeeds { are_the_same_notices(result, old given) }
+  claim if succeeds {
+    every slot, _ in result {
+      any one in old given { one.header.number == slot.number }
+    }
+  }
+
   var incoming: Incoming = Map()
-  for one in take given {
+  for at, one in take given {
+    invariant are_the_same_notices(incoming, (old given)[..at])
+    invariant every slot, _ in incoming {
+      any done in old given { done.header.number == slot.number }
+    }
+
     if incoming.any((_, earlier) => earlier.text == one.text) { continue }
     number = one.header.number
     place = place_of(folder, number)
@@ -194,6 +246,10 @@ fn replay(take agency: Agency, folder: Path, number: Int, incoming: Incoming) ->
     last Agency.answering returned answered and identical(result, answered)
   }
 
+  claim if succeeds {
+    every slot, one in incoming { slot.number != number or one.answers(folder, number) }
+  }
+
   claim if succeeds and (old agency).can_accept_waiting() { result.can_accept_waiting() }
 
   sent_path = file_of(folder, number, submission_file)
@@ -258,6 +314,16 @@ fn in_reading_order(names: [Text]) -> List<Text> { names.sorted_by(name => (name
 
 // Returns the names of a submission's notices, and then those that its incoming ones will have.
 fn names_with(incoming: Incoming, folder: Path, number: Int) -> List<Text> {
+  claim if succeeds {
+    any notice_names(place) returned stored {
+      place == place_of(folder, number) and every name in stored { result.has(name) }
+    }
+  }
+
+  claim if succeeds {
+    every slot, _ in incoming { slot.number != number or result.has(slot.name) }
+  }
+
   var names = notice_names(place_of(folder, number))
   for slot, _ in incoming {
     if slot.number == number { names.push_unique(slot.name) }
@@ -299,13 +365,15 @@ fn read_verdicts(
     notice.parse.calls.size == names.size and notice.parse never failed
   }
 
+  claim if succeeds { were_parsed(names, incoming, sent) }
+
   // The result has all of their verdicts, and no others.
   claim if succeeds { are_verdicts_so_far(result) }
 
   var verdicts: Verdicts = Map()
   for at, name in names {
     invariant notice.parse.calls.size == at and notice.parse never failed
-    invariant are_verdicts_so_far(verdicts)
+    invariant are_verdicts_so_far(verdicts) and were_parsed(names[..at], incoming, sent)
 
     slot = Slot { number: sent.header.number, name }
     path = source_of(folder, slot, incoming)
@@ -335,6 +403,16 @@ spec fn is_text_of(folder: Path, slot: Slot, incoming: Incoming, text: Str) -> B
   }
 }
 
+spec fn were_parsed(names: [Text], incoming: Incoming, sent: submission.Submission) -> Bool {
+  every slot, one in incoming {
+    slot.number != sent.header.number
+      or not names.has(slot.name)
+      or any notice.parse(text, answered) returned _ {
+        text == one.text and identical(answered, sent)
+      }
+  }
+}
+
 spec fn are_verdicts_so_far(verdicts: Verdicts) -> Bool {
   (every notice.parse returned given { notice.includes(verdicts, given) })
     and every identity, verdict in verdicts {
@@ -357,6 +435,8 @@ pub fn refuse_waiting(folder: Path, agency: Agency) {
 
 // Saving a notice over an earlier one would lose that one's verdicts.
 fn free_notice_name(names: [Text]) -> Text {
+  claim not names.has(result)
+
   taken = Set.of(names)
   var name: Text = notice_file, number = 1
   while taken.has(name) {
@@ -373,6 +453,13 @@ fn bad_line(path: Path, mistake: Mistake) -> BadHistory {
 
 // Returns where it was saved, or none if it was there already. It never replaces a file.
 pub fn save_notice(folder: Path, slot: Slot, given: Given) -> Path? {
+  claim before io.save_new(target, contents, _) {
+    target == file_of(folder, slot.number, slot.name) and contents == given.text.bytes
+  }
+
+  claim if succeeds { (result is not none) == io.save_new returned _ }
+  claim never uses files except [io.save_new, io.sync, io.sync_parent]
+
   path = file_of(folder, slot.number, slot.name)
   if given.is_stored {
     // A run that was cut short may have saved it without syncing it.

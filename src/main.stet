@@ -12,7 +12,7 @@ import ./client_table { BadTable, ClientTable }
 import ./dropped_payers { WrongPayers }
 import ./explanation
 import ./filing { CannotFile }
-import ./filings_folder { BadHistory, History }
+import ./filings_folder { BadHistory, History, Incoming }
 import ./records { Tin }
 
 // Writes the correction records that bring the agency into agreement with a client's table.
@@ -90,6 +90,7 @@ fn run(options: Options) {
       options.dry_run
         and options.first
         and io.exists(options.folder.path()) returned false
+        and options.notices.is_empty()
         and agency.held.is_empty()
         and agency.waiting.is_empty()
     }
@@ -113,6 +114,25 @@ fn run(options: Options) {
         history, client.wanted, saved.submission, prepared.held_back,
       ) returned sheet
   }
+
+  // The notices that are given are the files that were named, byte for byte.
+  claim before filings_folder.load(_, _, given) {
+    given.size == options.notices.size
+      and every at, one in given { one.is_from(options.notices[at].path()) }
+  }
+
+  // One is only saved with the submission that it answers, once nothing can refuse the run.
+  claim before filings_folder.save_notice(folder, slot, notice) {
+    folder == options.folder.path()
+      and notice.answers(folder, slot.number)
+      and filing.prepare returned _
+      and last filings_folder.load returned loaded
+      and identical(loaded.incoming.get(slot), some(notice))
+  }
+
+  // Each one that was counted is put away, and before any submission that relies on it.
+  claim before filings_folder.add(_, _, _) { are_notices_put_away() }
+  claim if succeeds and not options.dry_run { are_notices_put_away() }
 
   // A real run only succeeds without saving a submission if the agency already agrees, or if it's
   // filing ahead and nothing can be filed yet.
@@ -154,11 +174,7 @@ fn run(options: Options) {
   prepared = filing.prepare(agency, client, dropped)
 
   // Nothing is refused from here on. The notices go first, since the submission relies on them.
-  for slot, notice in take incoming {
-    saved = filings_folder.save_notice(folder, slot, notice)
-    if saved is some(path) { Console.print("Saved {path}") }
-  }
-
+  put_away(folder, incoming)
   next = prepared.filing else {
     // A run that was cut short may have saved a submission without syncing it. Once it's said to be
     // waiting it may be sent, so it has to outlast a power cut.
@@ -172,6 +188,26 @@ fn run(options: Options) {
   place = filings_folder.place_of(folder, next.submission.header.number)
   summary = explanation.summary(agency, client.wanted, next.submission.changes, prepared.held_back)
   Console.print("Wrote {place}: {summary}")
+}
+
+fn put_away(folder: Path, take incoming: Incoming) {
+  claim if succeeds {
+    every slot, _ in old incoming { filings_folder.save_notice(slot: slot) returned _ }
+  }
+
+  for slot, notice in incoming {
+    invariant every done, _ in incoming {
+      _rest.has(done) or filings_folder.save_notice(slot: done) returned _
+    }
+
+    saved = filings_folder.save_notice(folder, slot, notice)
+    if saved is some(path) { Console.print("Saved {path}") }
+  }
+}
+
+spec fn are_notices_put_away() -> Bool {
+  last filings_folder.load returned loaded
+    and every slot, _ in loaded.incoming { filings_folder.save_notice(slot: slot) returned _ }
 }
 
 fn preview(agency: Agency, client: ClientTable, dropped: [Tin]) {
