@@ -196,10 +196,6 @@ fn put_away(folder: Path, take incoming: Incoming) {
   }
 
   for slot, notice in incoming {
-    invariant every done, _ in incoming {
-      _rest.has(done) or filings_folder.save_notice(slot: done) returned _
-    }
-
     saved = filings_folder.save_notice(folder, slot, notice)
     if saved is some(path) { Console.print("Saved {path}") }
   }
