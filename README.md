@@ -4,14 +4,14 @@ Compares a client's current payee figures with the returns that were already fil
 the corrections that the agency needs: an original, an amended amount, or a cancellation and a
 refiling for a changed identity.
 
-    refile [--first] [--dry-run] [--file-ahead] [--drop-payer TIN]... FOLDER TABLE
+    refile [--first] [--dry-run] [--file-ahead] [--drop-payer TIN]... [--notice FILE]... FOLDER TABLE
 
 `FOLDER` keeps one client's filings for one tax year. Each run that has something to file adds a
 numbered folder, in the fixed-width format that [FORMAT.md](FORMAT.md) describes.
 
     acme/0001/submission.txt    send this to the agency
     acme/0001/explanation.txt   why each record is there, and each payer's totals
-    acme/0001/notice.txt        save the agency's answer here
+    acme/0001/notice.txt        save the agency's answer here, by hand or with --notice
     acme/0001/notice-2.txt      and any further parts of it here, then notice-3.txt and so on
 
 - A record that has no verdict yet is *waiting*. Nothing more is filed while one is, unless you add
@@ -30,9 +30,30 @@ numbered folder, in the fixed-width format that [FORMAT.md](FORMAT.md) describes
   exact rules. **Other marks, such as `#CALC!`, are filed** as they stand.
 - **A spreadsheet may drop an account's leading zeros.** `007` and `7` are different accounts, so
   that would cancel the return and refile it. Format the column as text.
-- The exit code is 0 on success, 1 if the table, the history or the named payers are refused, and 2
-  for a wrong argument or a file that can't be read or written. If standard output can't be written
-  it's 101, or 141 for a closed pipe, and the submission may have been saved all the same.
+- The sheet's list **"Rejected last time" covers just the latest submission**. If an earlier one's
+  record is rejected late, and the table then drops or renames that payee, no sheet mentions it.
+- The exit code is 0 on success, 1 if the table, the history, a notice or the named payers are
+  refused, and 2 for a wrong argument or a file that can't be read or written. If standard output
+  can't be written it's 101, or 141 for a closed pipe, and the notices and the submission may have
+  been saved all the same.
+
+## Putting a notice away
+`--notice FILE` copies a downloaded notice, byte for byte, into the folder of the submission that
+its header names, and counts its verdicts on that run. Repeat the option for several.
+
+    refile --notice "ack (3).txt" acme table.csv
+    Saved acme/0001/notice.txt
+    Wrote acme/0002: 0 original, 1 amended, 0 canceled; 2 unchanged and left out
+
+- It never replaces a notice. A further one gets the first free name, such as notice-2.txt, and one
+  that's there already isn't saved again.
+- It's refused if it isn't a sound notice, answers another year or a submission that the folder
+  doesn't have, quotes a record that wasn't in that submission, or contradicts another notice.
+- **A run that's refused for any reason saves no notice**, and says so. So one that leaves some
+  records waiting needs `--file-ahead` too.
+- A dry run counts the verdicts, and saves nothing.
+- If a run is cut short, some notices may be saved without the submission. Run the same command
+  again.
 
 ## Filing ahead
 `--file-ahead` files what's safe while the agency is still answering. It works out what's needed as
@@ -81,15 +102,24 @@ which src/layout.stet gives apart from the code.
 
 **What the agency holds.**
 - Every numbered folder is replayed once, in order from 0001, starting from an agency that holds
-  nothing. Each submission is answered by all of the notices that were found beside it, and if one
-  can't be replayed, nothing is filed. Spelling those files' paths, recognizing a further notice's
-  name, and noticing a submission that was moved or renamed, are only tested.
+  nothing. Each submission is answered by all of the notices that were found beside it or given for
+  it, and if one can't be replayed, nothing is filed. Spelling those files' paths, recognizing a
+  further notice's name, and noticing a submission that was moved or renamed, are only tested.
 - A submission is read as just the records that its text has.
 - A record counts as accepted only if a notice says `A` for that very record, figures and all, and
   no line of any says `R` for it. It counts as rejected only if one says `R`, and none says `A`.
   It's waiting if none says either.
 - An accepted record takes effect, and a rejected or waiting one has none.
 - A submission that has a record for an identity that's waiting in an earlier one can't be replayed.
+
+**Notices given by `--notice`.**
+- Each one's verdicts are counted, by the same rules as those of a notice in the folder.
+- One is only saved with a submission after it was read, without a mistake, as an answer to it. So
+  it has that submission's year and number, and gives verdicts only on its records.
+- What's saved is the bytes of a file that was named. Nothing is saved in a dry run, or before the
+  table, the history and the named payers have been accepted.
+- Before a new submission is saved, or a real run exits with 0, each one has been saved or was
+  recognized as there already. Recognizing that is only tested.
 
 **The corrections, when nothing is waiting.**
 - Applying the planned records to what the agency holds gives exactly the table's figures.
@@ -131,8 +161,9 @@ which src/layout.stet gives apart from the code.
 - Apart from `--help` and a dry run, it only exits with 0 if it saved a submission, if nothing is
   waiting and the agency agrees with the table, or if it's filing ahead and all that's needed is
   held back.
-- The only call that writes files makes a new folder, and is told to sync it and to replace nothing.
-  That it puts each text in the right file is only tested.
+- Only two calls write files. One saves a notice, if its name is free. The other makes a new folder,
+  and is told to sync it and to replace nothing. That it puts each text in the right file is only
+  tested.
 
 ### Checked on every run
 Before it's saved, a submission's text is read back, and has to give the planned header and records.
@@ -149,8 +180,10 @@ stops at an end line. The run stops if it doesn't.
 - The explanation sheet. The functions that add up its totals are proved, but not what it prints.
   Generated seasons of edits, rejections and late verdicts compare each submission, its summary and
   every line of its sheet with a separate model of the agency.
-- That a submission is saved whole or not at all, leaving earlier ones alone, despite a crash, a
-  power cut, a failing disk or a second run.
+- That `--notice` leads to the very same submission and sheet as a notice put in place by hand.
+  Generated seasons are played both ways, and the two folders are compared byte for byte.
+- That a submission or a notice is saved whole or not at all, leaving earlier ones alone, despite a
+  crash, a power cut, a failing disk or a second run.
 
 Nothing checks that a table has all of a payer's rows, that a new payer is this client's, or that
 the latest submission that was sent hasn't been deleted, hidden or moved out of the folder. So read
