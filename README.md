@@ -86,84 +86,78 @@ Dee again as an original. The other two payees are left out.
 
 ## How far to trust it
 ### Proved
-The proofs are about runs that finish. Those about a file's text read it by FORMAT.md's columns,
-which src/layout.stet gives apart from the code.
+The proofs are about runs that finish. They show that what's accepted is handled rightly, but not
+that every good file is accepted. They also leave out reading the command line, the names of the
+files in the folder, and what's printed. All of that is [only tested](#only-tested).
+
+An *identity* is a return's payer, account, payee TIN and name. Two records are *related* if they
+have the same payee TIN, or the same payer and account.
 
 **The table.**
 - If it's accepted, each row that isn't blank became exactly one return, with the values of that
   row's cells. There are no other returns, and no two have one payer and account.
-- If its header and the CSV itself are sound, the returns and the mistakes that are found add up to
-  the number of those rows. A table with any mistake is refused.
+- If the header and the CSV itself are sound, each of those rows gives either a return or a mistake.
+  One mistake is enough to refuse the table.
 - No return in an accepted table has more withheld than paid, a name or an account that was
   recognized as a spreadsheet's error, or an account that was recognized as an exponent.
-  Recognizing those is only tested.
-- What a single cell means, such as that `$1,200.50` is 120050 cents, that `12345-6789` isn't a TIN
-  or that `Payee Name` names a column, is only tested.
+- What a single cell means is only tested: that `$1,200.50` is 120050 cents, that `12345-6789` isn't
+  a TIN, that `#N/A` is an error, or that `Payee Name` names a column.
 
 **What the agency holds.**
-- Every numbered folder is replayed once, in order from 0001, starting from an agency that holds
-  nothing. Each submission is answered by all of the notices that were found beside it or given for
-  it, and if one can't be replayed, nothing is filed. Spelling those files' paths, recognizing a
-  further notice's name, and noticing a submission that was moved or renamed, are only tested.
-- A submission is read as just the records that its text has.
+- It's worked out from every numbered folder, once each and in order from 0001, with all of the
+  notices that were found there or given by `--notice`. If one of them is refused, nothing is filed.
+  Finding the notices, and noticing a submission that was moved or renamed, are only tested.
+- A submission is read as just the records that it has, by FORMAT.md's columns.
 - A record counts as accepted only if a notice says `A` for that very record, figures and all, and
-  no line of any says `R` for it. It counts as rejected only if one says `R`, and none says `A`.
-  It's waiting if none says either.
-- An accepted record takes effect, and a rejected or waiting one has none.
-- A submission that has a record for an identity that's waiting in an earlier one can't be replayed.
+  none says `R`. It counts as rejected only if one says `R`, and none says `A`. It's waiting if none
+  says either.
+- An accepted record changes what the agency holds, and a rejected or waiting one doesn't.
+- The run is refused if an identity that's waiting was filed again in a later submission.
 
 **Notices given by `--notice`.**
 - Each one's verdicts are counted, by the same rules as those of a notice in the folder.
-- One is only saved with a submission after it was read, without a mistake, as an answer to it. So
-  it has that submission's year and number, and gives verdicts only on its records.
-- What's saved is the bytes of a file that was named. Nothing is saved in a dry run, or before the
-  table, the history and the named payers have been accepted.
-- Before a new submission is saved, or a real run exits with 0, each one has been saved or was
-  recognized as there already. Recognizing that is only tested.
+- One is only saved with a submission that it answers: it has that submission's year and number, and
+  gives verdicts only on its records.
+- What's saved is a file that you named, byte for byte. None is saved before the table, the history
+  and the named payers have been accepted.
+- That each new one does get saved, under a name that later runs will read, is only tested.
 
 **The corrections, when nothing is waiting.**
-- Applying the planned records to what the agency holds gives exactly the table's figures.
+- If the agency accepts the whole submission, it holds exactly the table's figures.
 - A payee that the agency already has right gets no record. If all are right, no submission is made.
-- Whichever records are rejected, the agency can accept the rest, and the next plan for the same
-  table is exactly the rejected ones.
-- A rejected original is planned again as an original, with its latest figures. A rejected amendment
-  or cancellation isn't turned into an original; [NOTES.md](NOTES.md) says why.
+- Whichever records are rejected, the agency can accept the rest, and the next submission for the
+  same table has exactly the rejected ones.
+- A rejected original goes again as an original, with its latest figures. A rejected amendment or
+  cancellation isn't turned into an original; [NOTES.md](NOTES.md) says why.
 
 **Filing ahead.**
-- Without the option, nothing is prepared while a record is waiting.
+- Without the option, nothing is filed while a record is waiting.
 - Each record that would be needed once the waiting ones are accepted is either filed or held back,
   and no others are.
 - No filed record is related to one that's waiting or held back, so no waiting record is sent again.
-- A record is only held back if a chain of related records leads from it to a waiting one, in the
-  submission that it's said to wait for.
+- A record is only held back if a chain of related records leads from it to a waiting one.
 - Whichever of the waiting and new records the agency accepts, in any order, none is an original for
   an identity that it holds, or corrects one that it doesn't.
 - Once every verdict is in, nothing is held back, and the next submission, if accepted, gives
   exactly the table's figures.
-- While a record is waiting, the line that's made for a run with no submission begins "Nothing to
-  file yet". That this is the line that's printed is only tested.
 
 **The new submission.**
-- Its text has each planned record once, and no others. Each payer with a record has a totals line,
-  and every totals line has the true count and sums. Every line is 143 printable columns.
+- It has each record that's to be filed once, and no others, in FORMAT.md's columns. Each payer with
+  a record has a totals line, with the true count and sums. Every line is 143 printable columns.
 - It has the next number, and the year of the table and of the latest submission.
 - It has no record for a payer that the table leaves out, unless that run named the payer. If
   nothing is waiting, then once the agency accepts all of it, no other payer has lost all of its
-  returns. Reading the TINs on the command line is only tested.
-- Once the table and the history have been read, and any waiting records allowed, it's refused for
-  another year, a payer that's left out and not named, or a named payer that has rows. Otherwise
-  it's only refused for a change after submission 9999. So no value that the agency holds can stop
-  its correction.
+  returns.
+- It's refused if the table is for another year, a payer is left out and not named, or a named payer
+  has rows. Working out the corrections has just one other refusal: numbers end at 9999.
 
 **The command.**
-- What's saved was prepared from the table and the folder that were named. It's saved once, under
-  its number in that folder, with the sheet that was made for it, and never in a dry run.
-- Apart from `--help` and a dry run, it only exits with 0 if it saved a submission, if nothing is
-  waiting and the agency agrees with the table, or if it's filing ahead and all that's needed is
-  held back.
-- Only two calls write files. One saves a notice, if its name is free. The other makes a new folder,
-  and is told to sync it and to replace nothing. That it puts each text in the right file is only
-  tested.
+- A new submission comes from the table and the folder that you named. It's saved once, in that
+  folder, with the sheet that was made for it. That each goes in the right file is only tested.
+- A dry run saves nothing.
+- With valid arguments, a real run only exits with 0 if it saved a submission, if nothing is waiting
+  and the agency agrees with the table, or if it's filing ahead and all that's needed is held back.
+- It only adds to the folder, and never replaces or deletes a submission or a notice.
 
 ### Checked on every run
 Before it's saved, a submission's text is read back, and has to give the planned header and records.
@@ -171,13 +165,15 @@ That also checks that it starts with one header, has one totals line after each 
 stops at an end line. The run stops if it doesn't.
 
 ### Only tested
-- That good tables, submissions and notices are accepted, as the proofs would let a reader refuse
-  them. That includes an earlier submission with values that a table may not have. Also that one is
-  refused if it's cut short, doesn't add up or is for another year, and which lines the messages
-  name. A notice that stops after a whole line is read as a part of the answer.
-- The payers and counts that a refusal lists, and which refusal is reported if there are several.
+- That good tables, submissions and notices are accepted. That includes an earlier submission with
+  values that a table may not have, so that they can still be corrected.
+- That a submission or a notice is refused if it's cut short, doesn't add up or is for another year.
+  But a notice that stops after a whole record is read as a part of the answer.
+- Reading the command line, the names of the files in the folder, and which exit code a failure has.
+- What's printed: the `Saved` lines, that it says "Nothing to file yet" while a record is waiting,
+  which refusal is reported if there are several, and the lines, payers and counts that it names.
 - Reading amounts, TINs and names, and reporting a table's bad rows, against plain models.
-- The explanation sheet. The functions that add up its totals are proved, but not what it prints.
+- The explanation sheet. Adding up a payer's records is proved, but not what the sheet then shows.
   Generated seasons of edits, rejections and late verdicts compare each submission, its summary and
   every line of its sheet with a separate model of the agency.
 - That `--notice` leads to the very same submission and sheet as a notice put in place by hand.
