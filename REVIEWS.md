@@ -46,3 +46,66 @@ and the worst come first.
    and his TIN is then mended, the sheet just says "The agency has no return for this account". And
    if a download is cut off in its last reason, `BAD` stands though the whole notice, given next,
    says `BAD TIN`.
+
+## 2027-01-08, a second look, at f90a86e
+**Three small bugs.** None of them files a wrong record or loses anything.
+
+### Bugs, worst first
+Each starts from `refile --first f t.csv`, with this table.
+
+    year,payer_tin,account,payee_tin,payee_name,paid,withheld
+    2026,110000001,A1,200000001,Ann,100,
+    2026,110000001,B2,200000002,Bob,200,10
+
+1. **A notice whose number has a leading zero is read out of turn, so the sheet can give the wrong
+   reason.**
+   - Input: in f/0001, notice.txt accepts Ann, notice-02.txt rejects Bob with `BAD TIN`, and
+     notice-3.txt rejects him again with `SEE EARLIER NOTICE`. Run `refile f t.csv`.
+   - Right answer: the sheet gives `BAD TIN`, as it does if that file is named notice-2.txt.
+     NOTES.md says that "N is any digits", that notices are "read in order of number", and that "the
+     first reason that was given stands".
+   - What it did: it exited with 0, and the sheet says `The last notice rejected the original (SEE
+     EARLIER NOTICE).` And if notice-3.txt accepts Bob instead, the refusal names notice-02.txt,
+     where NOTES.md says that it names the later file.
+2. **A plain file whose name is all digits is taken for a submission, and stops every run.**
+   - Input: put 0001's notice in place, add any file named f/1099, and run `refile f t.csv`. Or
+     download that notice as f/20260001, and give it by `--notice`.
+   - Right answer: the run goes ahead, as it does if the name ends in .txt. Such a file isn't a
+     numbered folder, and NOTES.md says that "Other names in the folder are ignored". The ticket
+     says that a notice "may have any name".
+   - What it did: it exited with 1, saying `f: expected submission 0002 next, but found 1099` (or
+     `20260001`). For a folder g that has only such a file, `--first` says `g has submissions
+     already`, which is false.
+3. **A folder that's written as `f/.` works in a dry run, but not in a real one.**
+   - Input: put 0001's notice in place, change Bob's amount, and run `refile f/. t.csv`.
+   - Right answer: it writes 0002, as it does for `f` or `f/./`, which are the same folder.
+   - What it did: it exited with 2, saying `(an invalid path, such as one with a name that's empty,
+     . or .., or contains a slash): the path or the operation is invalid`. `--first g/.` fails the
+     same way, after making an empty g.
+
+### What I tried, on the built program
+- About 10,000 damaged histories, with a submission or a notice cut, shortened or changed at every
+  byte, or a line lost, doubled or joined. Each was refused, or gave the very same sheet.
+- 6,000 damaged tables. The 454 that were accepted had the amounts that another CSV reader found.
+- 78,000 Unicode characters in a name. Byte-order marks, UTF-16, Latin-1 and cells of several lines.
+- Two dozen ways to write the folder's path, names that aren't UTF-8, pipes and broken links in the
+  folder, the modes of new files in a shared folder, and piping the program into itself.
+- 150 runs sent SIGINT, SIGTERM or SIGHUP at random, and a table replaced while a run was waiting.
+- 4 million payees at the largest amount (19 s), 500,000 payers with 50,000 dropped (4 s), 500,000
+  records rejected four times (6 s), 20,000 notices in a folder (1 s), and a million bad rows (1 s).
+
+### For the owner to decide
+These are in addition to the eight above. I saw each one, and none breaks a written rule.
+
+9. **A payer whose originals were all rejected can drop out of the table unnoticed.** File a new
+   payer's only payee in 0002, have it rejected, and run with the older table that lacks that payer.
+   No `--drop-payer` is asked for, and it says only "Nothing to file", in a dry run too. "Rejected
+   last time" appears only if something else needs filing. Should it be printed then as well?
+10. **`12.400` is filed as 12.40,** though `12.405` and `12,50` are refused. In a table that writes
+    thousands with a point, that's a thousandth of the payment. Refuse three decimal places?
+11. **A letter that an export turned into `?` is filed.** If Nguyễn becomes `Nguy?n`, the good return
+    is canceled and refiled. Add that to the damage in item 3?
+12. **A run that waits for another files the table as it was before the wait,** even if it has been
+    replaced since, and exits with 0. Should the table be read after the wait?
+13. **A notice or a numbered folder that's a link to outside the folder stops the run,** with 2. The
+    message tells the user to edit package.stet, and README.md doesn't give this limit.
