@@ -296,6 +296,20 @@ test "a table with damaged cells files nothing, and each one is reported" with s
   })
 }
 
+test "12.400 isn't filed as 12.40" with scenarios {
+  with_tool(() => {
+    write_file("table.csv", table_of([
+      "2026,110000001,A1,200000001,Ann,12.400,",
+      "2026,110000001,B2,200000002,Bob,2000,1.000",
+    ]))
+    expected = "written without three digits after the point, which may mean thousands"
+    expect refused_with("--first new table.csv").lines() == [
+      "refile: table.csv:2: paid should be {expected}, not \"12.400\"",
+      "refile: table.csv:3: withheld should be {expected}, not \"1.000\"",
+    ]
+  })
+}
+
 test "cells that only look damaged are filed" with scenarios {
   with_tool(() => {
     write_file("table.csv", table_of([
