@@ -117,6 +117,31 @@ test "a name or an account that only resembles an error or an exponent is accept
   expect mistakes_in(table_of(["2026,110000001,{cell},200000001,{cell},1,0"])) == []
 }
 
+// The amount is chosen first and then written, so this doesn't rely on any rule for reading one.
+test "an amount is read as what the client meant, or refused, whichever marks it's written with" (
+  amount: Cents,
+) {
+  for (thousands, point) in [(",", "."), (".", ","), (" ", ","), ("'", "."), ("", "."), ("", ",")] {
+    for shift in 0..12 {
+      dollars = amount / 100 / 10.pow(shift)
+      whole = dollars.with_commas().replace(",", thousands)
+      expect_exact_or_refused(whole, dollars * 100)
+      cents = amount % 100
+      expect_exact_or_refused("{whole}{point}{cents.zero_pad(2)}", dollars * 100 + cents)
+    }
+  }
+}
+
+fn expect_exact_or_refused(written: Str, meant: Cents) {
+  for cell in ["\"{written}\"", "\" $ {written}\u{a0}\""] {
+    client = parse(table_of(["2026,110000001,A1,200000001,Ann Lee,{cell},{cell}"])) catch _ {
+      continue
+    }
+
+    expect (written, client.wanted[ann()]) == (written, figures(meant, meant))
+  }
+}
+
 test "as much may be withheld as was paid, but not a cent more" {
   rows = table_of([
     "2026,110000001,A1,200000001,Ann Lee,50.00,50",
