@@ -52,6 +52,7 @@
     `#NAME?`, `#DIV/0!`, `#NULL!`, `#NUM!` or `#SPILL!`
   - an account that, as it would be filed, is one digit, perhaps a point and digits, then `E+` and
     digits
+  - a `paid` or `withheld` with exactly three digits after the point, such as `12.400`
   - more withheld than paid, which is reported under `withheld`
 - Those rules are for the table alone. An earlier submission with such values is still read.
 - A payee with zero amounts is filed with zeros. Only removing the row cancels the return.

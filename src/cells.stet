@@ -60,6 +60,12 @@ pub fn cents(cell: Str) -> Cents? {
   Cents.of(try digits.bytes.parse_digits(10))
 }
 
+// The point in 12.400 may mark thousands, so there's no telling whether it's 12.40 or 12,400.
+pub fn has_three_places(cell: Str) -> Bool {
+  (_, some(fraction)) = unicode.trim(cell).cut('.') else return false
+  fraction.size == 3 and is_digits(fraction)
+}
+
 // Refuses 12,50 and 0,125, whose commas are probably decimal marks.
 fn has_only_thousands_commas(whole: Str) -> Bool {
   (first, some(rest)) = whole.cut(',') else return true

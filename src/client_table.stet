@@ -212,8 +212,14 @@ fn read_name(cell: Cell) -> Name {
 }
 
 fn read_cents(cell: Cell) -> Cents {
-  cells.cents(cell.text)
+  cents = cells.cents(cell.text)
     else fail bad_cell(cell, "dollars and whole cents, from 0 to 9,999,999,999.99")
+
+  if cells.has_three_places(cell.text) {
+    fail bad_cell(cell, "written without three digits after the point, which may mean thousands")
+  }
+
+  cents
 }
 
 fn bad_text(cell: Cell, width: Int) -> BadRow {

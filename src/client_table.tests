@@ -117,6 +117,15 @@ test "a name or an account that only resembles an error or an exponent is accept
   expect mistakes_in(table_of(["2026,110000001,{cell},200000001,{cell},1,0"])) == []
 }
 
+test "three digits after the point are refused, and other amounts aren't" {
+  row = "2026,110000001,A1,200000001,Ann Lee"
+  damaged = each("12.400", "0.000", ".400", `" $1,234.500 "`)
+  expect mistakes_in(table_of(["{row},{damaged},0", "{row},9999,{damaged}"])).size == 2
+
+  (sound, cents) = each(("12.4", 1240), ("12.40", 1240), ("12.4000", 1240), (`"12,400"`, 1_240_000))
+  expect parse(table_of(["{row},{sound},{sound}"])).wanted[ann()] == figures(cents, cents)
+}
+
 // The amount is chosen first and then written, so this doesn't rely on any rule for reading one.
 test "an amount is read as what the client meant, or refused, whichever marks it's written with" (
   amount: Cents,
