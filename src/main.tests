@@ -310,6 +310,18 @@ test "12.400 isn't filed as 12.40" with scenarios {
   })
 }
 
+test "a garbled name doesn't cancel a good return" with scenarios {
+  (name, garbled) = each(("López", "LÃ³pez"), ("Nguyễn", "Nguy?n"))
+  with_tool(() => {
+    write_file("table.csv", table_of([ann_row.replace("Ann Lee", name)]))
+    expect file_first().exit_code == 0
+    answer("0001")
+    write_file("table.csv", table_of([ann_row.replace("Ann Lee", garbled)]))
+    expect refused_with("acme table.csv")
+      == "refile: table.csv:2: payee_name should be free of garbled letters, not \"{garbled}\"\n"
+  })
+}
+
 test "cells that only look damaged are filed" with scenarios {
   with_tool(() => {
     write_file("table.csv", table_of([
