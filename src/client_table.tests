@@ -117,6 +117,43 @@ test "a name or an account that only resembles an error or an exponent is accept
   expect mistakes_in(table_of(["2026,110000001,{cell},200000001,{cell},1,0"])) == []
 }
 
+// What Windows-1252 gives to the bytes from hex 80 to 9F. For the others, it's the same as Latin-1.
+const windows_chars = "€\u{81}‚ƒ„…†‡ˆ‰Š‹Œ\u{8d}Ž\u{8f}\u{90}‘’“”•–—˜™š›œ\u{9d}žŸ"
+
+type Garbling = as_latin_1 | as_windows_1252 | question_marks
+
+fn garble(text: Str, how: Garbling) -> Text {
+  match how {
+    :as_latin_1 => Text.from_latin1(text.bytes)
+    :as_windows_1252 => text.bytes.map(byte => "{windows_char(byte)}").join("")
+    :question_marks =>
+      text.char_list().map(char => if Int(char) < 0x80 { "{char}" } else { "?" }).join("")
+  }
+}
+
+fn windows_char(byte: u8) -> Char {
+  if 0x80 <= byte < 0xa0 { windows_chars.char_list()[byte - 0x80] } else { Char(byte) }
+}
+
+// Tries the cell as a name on one row, and as an account on another.
+fn refusals_of(cell: Str) -> Int {
+  mistakes_in(table_of([
+    "2026,110000001,A1,200000001,\"{cell}\",1,0",
+    "2026,110000001,\"{cell}\",200000002,Bob Ray,1,0",
+  ])).size
+}
+
+test "a cell is refused whichever of Europe's Latin letters or signs an export has garbled" {
+  how = each(Garbling.all)
+  for code in 0xa0..0x180 {
+    char = Char.of(u32(code)) else panic("these are all characters")
+    at_end: List<Text> = if how is :question_marks { [] } else { ["Lop{char}"] }
+    for cell in at_end + ["{char}pez", "L{char}PEZ"] {
+      expect (cell, refusals_of(garble(cell, how))) == (cell, 2)
+    }
+  }
+}
+
 test "three digits after the point are refused, and other amounts aren't" {
   row = "2026,110000001,A1,200000001,Ann Lee"
   damaged = each("12.400", "0.000", ".400", `" $1,234.500 "`)
