@@ -50,6 +50,9 @@
   - a payer's or payee's TIN that isn't written as `123456789`, `123-45-6789` or `12-3456789`
   - a name or an account that, as it would be filed, is exactly `#N/A`, `#REF!`, `#VALUE!`,
     `#NAME?`, `#DIV/0!`, `#NULL!`, `#NUM!` or `#SPILL!`
+  - a name or an account that, as written, has `Â`, `Ã`, `Ä` or `Å` directly before a character that
+    Latin-1 or Windows-1252 gives to a byte from hex 80 to BF, even a non-breaking space at its end
+  - a name or an account that, as it would be filed, has `?` directly before a letter
   - an account that, as it would be filed, is one digit, perhaps a point and digits, then `E+` and
     digits
   - a `paid` or `withheld` with exactly three digits after the point, such as `12.400`

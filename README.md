@@ -26,9 +26,9 @@ numbered folder, in the fixed-width format that [FORMAT.md](FORMAT.md) describes
   those returns, add `--drop-payer TIN` for each such payer, on that run. A payer that still has
   rows can't be named.
 - A table with a damaged cell is refused: a TIN such as `12345-6789`, a name or an account such as
-  `#N/A`, an account such as `1.23457E+11`, an amount such as `12.400`, or more withheld than paid.
-  [NOTES.md](NOTES.md) has the exact rules. **Other marks, such as `#CALC!`, are filed** as they
-  stand.
+  `#N/A`, `LÃ³pez` or `Nguy?n`, an account such as `1.23457E+11`, an amount such as `12.400`, or
+  more withheld than paid. [NOTES.md](NOTES.md) has the exact rules. **Other marks, such as
+  `#CALC!`, and other garbling, such as `Jos?`, are filed** as they stand.
 - **A spreadsheet may drop an account's leading zeros.** `007` and `7` are different accounts, so
   that would cancel the return and refile it. Format the column as text.
 - The sheet's list **"Rejected last time" covers just the latest submission**. If an earlier one's

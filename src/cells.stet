@@ -35,6 +35,32 @@ pub fn is_spreadsheet_error(spelled: Str) -> Bool {
   spelled is "#N/A" | "#REF!" | "#VALUE!" | "#NAME?" | "#DIV/0!" | "#NULL!" | "#NUM!" | "#SPILL!"
 }
 
+// UTF-8 that's read as Latin-1 or Windows-1252 has two characters for one letter, as in LÃ³pez.
+// This needs the cell as it's written, since the second may be a space or invisible.
+pub fn is_misdecoded(cell: Str) -> Bool {
+  var previous: Char = ' '
+  for char in cell.chars {
+    if previous is 'Â' | 'Ã' | 'Ä' | 'Å' and is_from_continuation_byte(char) { return true }
+    previous = char
+  }
+
+  false
+}
+
+// Latin-1 or Windows-1252 gives this character to a byte from hex 80 to BF.
+fn is_from_continuation_byte(char: Char) -> Bool {
+  char is '\u{80}'..='\u{bf}' or "€‚ƒ„…†‡ˆ‰Š‹ŒŽ‘’“”•–—˜™š›œžŸ".contains("{char}")
+}
+
+// An export writes ? for a letter that its encoding lacks, as in NGUY?N.
+pub fn has_lost_letter(spelled: Str) -> Bool {
+  for at in 1..spelled.size {
+    if spelled[at - 1] == '?' and spelled[at].is_letter() { return true }
+  }
+
+  false
+}
+
 // A spreadsheet shortens a long number to one such as 1.23457E+11, and its last digits are lost.
 pub fn is_exponent(account: Account) -> Bool {
   (mantissa, some(power)) = account.cut_text("E+") else return false

@@ -199,14 +199,18 @@ fn read_tin(cell: Cell) -> Tin {
 }
 
 fn read_account(cell: Cell) -> Account {
+  if cells.is_misdecoded(cell.text) { fail garbled(cell) }
   account = cells.account(cell.text) else fail bad_text(cell, records.account_width)
+  if cells.has_lost_letter(account) { fail garbled(cell) }
   if cells.is_spreadsheet_error(account) { fail spreadsheet_error(cell) }
   if cells.is_exponent(account) { fail bad_cell(cell, "written in full, with no exponent") }
   account
 }
 
 fn read_name(cell: Cell) -> Name {
+  if cells.is_misdecoded(cell.text) { fail garbled(cell) }
   name = cells.name(cell.text) else fail bad_text(cell, records.name_width)
+  if cells.has_lost_letter(name) { fail garbled(cell) }
   if cells.is_spreadsheet_error(name) { fail spreadsheet_error(cell) }
   name
 }
@@ -226,6 +230,7 @@ fn bad_text(cell: Cell, width: Int) -> BadRow {
   bad_cell(cell, "1 to {width} Latin letters, digits or punctuation marks")
 }
 
+fn garbled(cell: Cell) -> BadRow { bad_cell(cell, "free of garbled letters") }
 fn spreadsheet_error(cell: Cell) -> BadRow { bad_cell(cell, "free of spreadsheet errors") }
 
 fn bad_cell(cell: Cell, expected: Str) -> BadRow {

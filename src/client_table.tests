@@ -154,6 +154,26 @@ test "a cell is refused whichever of Europe's Latin letters or signs an export h
   }
 }
 
+test "of all the pairs of Latin-1 or Windows-1252 characters, just these are misdecoded" {
+  for first in 0..256 {
+    for second in 0..256 {
+      is_garbled = 0xc2 <= first <= 0xc5 and 0x80 <= second <= 0xbf
+      for char in [Char(u8(second)), windows_char(u8(second))] {
+        cell = "{windows_char(u8(first))}{char}"
+        expect (cell, cells.is_misdecoded(cell)) == (cell, is_garbled)
+      }
+    }
+  }
+}
+
+test "a question mark is judged as it would be filed" {
+  expect refusals_of(each("Nguy？n", "Nguy?\u{200b}n", "Nguy?ñ", "?Øre")) == 2
+}
+
+test "a name or an account that only resembles a garbled one is accepted" {
+  expect refusals_of(each("JOÃO PÄÄKKÖNEN", "Guess?, Inc.", "Jos?", "Jos? Lee", "A?1", "Å ³")) == 0
+}
+
 test "three digits after the point are refused, and other amounts aren't" {
   row = "2026,110000001,A1,200000001,Ann Lee"
   damaged = each("12.400", "0.000", ".400", `" $1,234.500 "`)

@@ -326,9 +326,11 @@ test "cells that only look damaged are filed" with scenarios {
   with_tool(() => {
     write_file("table.csv", table_of([
       "2026\u{a0},11-0000001,12E45,20-0000001,#1 Plumbing,50.00,50",
+      "2026,110000001,A1,200000001,JOÃO PÄÄKKÖNEN,12.4000,",
+      `2026,110000001,B2,200000002,"Guess?, Inc.","12,400",12.40`,
     ]))
     expect file_first() == CommandResult {
-      stdout: "Wrote acme/0001: 1 original, 0 amended, 0 canceled; 0 unchanged and left out\n",
+      stdout: "Wrote acme/0001: 3 original, 0 amended, 0 canceled; 0 unchanged and left out\n",
     }
   })
 }
@@ -339,7 +341,7 @@ fn original(account: Str, tin: Str, name: Str, paid: Int, withheld: Int) -> Text
 }
 
 test "damaged values that were filed earlier are corrected by a mended table" with scenarios {
-  (account, name) = each(("1.23457E+11", "#N/A"), ("#REF!", "ANN LEE"))
+  (account, name) = each(("1.23457E+11", "#N/A"), ("#REF!", "ANN LEE"), ("?A1", "NGUY?N"))
   with_tool(() => {
     lines: List<Text> = [
       "H20260001",
