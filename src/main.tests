@@ -798,6 +798,27 @@ test "a notice that's given again is only saved once" with scenarios {
   })
 }
 
+test "a repeated run says that its notice is already saved" with scenarios {
+  with_download(() => {
+    write_file("table.csv", table_of([ann_row, bob_row, dunn_row, dee_row]))
+    expect run_command("--notice ack.txt acme table.csv").exit_code == 0
+    expect refused_with("--notice ack.txt acme table.csv").lines()[1..]
+      == ["refile: ack.txt is already saved as acme/0001/notice.txt"]
+  })
+}
+
+test "a refusal counts the records that a given notice leaves waiting" with scenarios {
+  with_tool(() => {
+    expect file_first().exit_code == 0
+    write_file("part.txt", answer_to("0001").lines()[..2].join("\n"))
+    expect refused_with("--notice part.txt acme table.csv").lines() == [
+      "refile: submission 0001 of tax year 2026 is waiting, with no verdict yet on 1 of 2 records; "
+        + "save its next notice as acme/0001/notice.txt, or add --file-ahead to file what's safe now",
+      "refile: part.txt wasn't saved",
+    ]
+  })
+}
+
 test "whatever fails, a notice is saved whole or not at all" with scenarios {
   with_download(() => check_all_or_nothing("--notice ack.txt acme table.csv"))
 }
