@@ -819,6 +819,55 @@ test "a refusal counts the records that a given notice leaves waiting" with scen
   })
 }
 
+// Each stage at which a run can be refused.
+table Cause         | arguments: Str {
+  bad_table         | "acme bad.txt"
+  table_and_no_file | "--notice nope.txt acme bad.txt"
+  bad_notice        | "--notice bad.txt acme table.csv"
+  stray_notice      | "--notice stray.txt acme table.csv"
+  needless_first    | "--first acme table.csv"
+  opposite_verdict  | "--notice opposite.txt acme table.csv"
+  waiting           | "acme table.csv"
+  other_year        | "--file-ahead acme 2027.csv"
+  payer_left_out    | "--file-ahead acme empty.csv"
+}
+
+// Where a copy of a given notice has been put, if anywhere.
+type Placing = nowhere | first | further | misnamed | altered | with_other_submission
+
+// Returns the line that a refusal should have for this notice.
+fn place_copy(file: Str, own: Str, other: Str, placing: Placing) -> Text {
+  unsaved = "refile: {file} wasn't saved\n"
+  path = match placing {
+    :nowhere => return unsaved
+    :first | :altered => "acme/{own}/notice.txt"
+    :further => "acme/{own}/notice-07.txt"
+    :misnamed => "acme/{own}/{file}"
+    :with_other_submission => "acme/{other}/notice-3.txt"
+  }
+
+  write_file(path, contents(file) + if placing is :altered { "\n" } else { "" })
+  if placing is :first | :further { "refile: {file} is already saved as {path}\n" } else { unsaved }
+}
+
+test "whatever the refusal, it says truly whether each given notice is in place" with scenarios {
+  (one, other) = (each(Placing.all), each(Placing.all))
+  with_two_downloads(() => {
+    write_file("part.txt", answer_to("0001").lines()[..2].join("\n"))
+    write_file("bad.txt", "neither a table nor a notice")
+    write_file("stray.txt", "N20260007")
+    write_file("opposite.txt", answer_to("0001", rejected: "ANN"))
+    write_file("2027.csv", table_of([ann_row.replace("2026", "2027")]))
+    write_file("empty.csv", table_of([]))
+    expected =
+      place_copy("part.txt", "0001", "0002", one) + place_copy("b.txt", "0002", "0001", other)
+    for cause in Cause.all {
+      complaint = refused_with("{cause.arguments} --notice part.txt --notice b.txt")
+      expect (cause, complaint.last_bytes(expected.size)) == (cause, expected)
+    }
+  })
+}
+
 test "whatever fails, a notice is saved whole or not at all" with scenarios {
   with_download(() => check_all_or_nothing("--notice ack.txt acme table.csv"))
 }
@@ -1002,7 +1051,9 @@ fn Model.refile(edit self, is_ahead: Bool) {
   unsaved = downloads.map((file, _) => "refile: {file} wasn't saved\n").join("")
   wanted = model_returns(@rows)
   write_file("table.csv", model_table(@rows))
-  if not @waiting.is_empty() { expect refused_with(given).contains("add --file-ahead") }
+  if @waiting.first() is some(earliest) {
+    expect refused_with(given) == @waiting_refusal(earliest.number) + unsaved
+  }
 
   expected = accepting(@held, @waiting.map(sent => copy sent.record))
   needed = model_needed(expected, wanted)
@@ -1049,6 +1100,17 @@ fn Model.refile(edit self, is_ahead: Bool) {
     @rejected.retain(earlier => earlier.record[1..119] != identity)
     @waiting.push(Sent { record, number })
   }
+}
+
+fn Model.waiting_refusal(self, number: Int) -> Text {
+  place = "acme/{number.zero_pad(4)}"
+  count = @waiting.count(sent => sent.number == number)
+  total = contents("{place}/submission.txt").lines().count(is_record)
+  stored = every_file().count((path, _) => path.starts_with("{place}/notice"))
+  free_name = if stored == 0 { "notice.txt" } else { "notice-{stored + 1}.txt" }
+  "refile: submission {number.zero_pad(4)} of tax year 2026 is waiting, "
+    + "with no verdict yet on {count} of {total} records; "
+    + "save its next notice as {place}/{free_name}, or add --file-ahead to file what's safe now\n"
 }
 
 fn has_bit(bits: u8, at: Size) -> Bool { ((bits >> (at % 8)) & 1) == 1 }
