@@ -82,7 +82,8 @@
 - A further notice may repeat a verdict, and the first reason that was given stands. An opposite
   verdict is refused, naming the later file. One notice still can't have two verdicts on a record.
 - A sent record with no verdict is *waiting*. Without `--file-ahead` it refuses the run, and the
-  message names the earliest such submission, a free name for its notice, and the option.
+  message names the earliest such submission, a free name for its notice, and the option. It counts
+  that one's waiting records, allowing for any given notices, as `no verdict yet on 1 of 2 records`.
 - A record for an identity that's waiting in an earlier submission means that a notice was lost.
   That's always refused, and so is a waiting record that the agency couldn't accept.
 - The needed records are worked out as if every waiting record will be accepted.

@@ -14,6 +14,7 @@ pub data Agency {
   latest: Header? = none,                     // the last submission that was sent
   rejected: Map<Identity, Rejected> = Map(),  // each one that's the latest for its identity
   waiting: Map<Identity, Waiting> = Map(),    // from any submission
+  record_counts: Map<Number, Int> = Map(),    // how many were sent in each submission
 }
 
 // A record was sent for an identity that's waiting in an earlier submission. That's never done, so
@@ -118,7 +119,10 @@ pub fn Agency.answering(take self, sent: Submission, verdicts: Verdicts) -> Agen
     }
   }
 
-  Agency { held: corrections.apply(take @held, accepted), latest: sent.header, rejected, waiting }
+  var record_counts = take @record_counts
+  record_counts[sent_in] = sent.changes.size
+  held = corrections.apply(take @held, accepted)
+  Agency { held, latest: sent.header, rejected, waiting, record_counts }
 }
 
 pub spec fn Agency.can_accept_waiting(self) -> Bool {

@@ -426,10 +426,12 @@ pub fn refuse_waiting(folder: Path, agency: Agency) {
 
   number = agency.waiting.map((_, waiting) => waiting.sent_in).min() else return
   latest = agency.latest else panic("a waiting record was sent")
+  count = agency.waiting.count((_, waiting) => waiting.sent_in == number)
   path = file_of(folder, number, free_notice_name(notice_names(place_of(folder, number))))
   fail BadHistory {
-    message: "{Header { ..latest, number }} is waiting for its notice; "
-      + "save that as {path}, or add --file-ahead to file what's safe now",
+    message: "{Header { ..latest, number }} is waiting, "
+      + "with no verdict yet on {count} of {agency.record_counts[number]} records; "
+      + "save its next notice as {path}, or add --file-ahead to file what's safe now",
   }
 }
 

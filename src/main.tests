@@ -109,8 +109,9 @@ test "without --file-ahead, nothing more is filed until the notice arrives" with
   with_history(() => {
     expect refile().exit_code == 0
     expect run_command("{mode} acme table.csv") == refusal(
-      "submission 0002 of tax year 2026 is waiting for its notice; "
-        + "save that as acme/0002/notice.txt, or add --file-ahead to file what's safe now"
+      "submission 0002 of tax year 2026 is waiting, with no verdict yet on 1 of 1 records; "
+        + "save its next notice as acme/0002/notice.txt, "
+        + "or add --file-ahead to file what's safe now"
     )
     expect read_file("acme/0003/submission.txt") is none
   })
@@ -127,7 +128,8 @@ test "a submission may be answered in parts, which may repeat a verdict" with sc
     expect file_first().exit_code == 0
     answer_part("notice.txt", "ANN", "A")
     answer_part("notice-2.txt", "ANN", "A")
-    expect refused_with("acme table.csv").contains("save that as acme/0001/notice-3.txt")
+    expect refused_with("acme table.csv")
+      .contains("1 of 2 records; save its next notice as acme/0001/notice-3.txt")
 
     answer_part("notice-3.txt", "BOB", "RNO MATCH")
     expect refile().stdout
@@ -813,7 +815,8 @@ test "a refusal counts the records that a given notice leaves waiting" with scen
     write_file("part.txt", answer_to("0001").lines()[..2].join("\n"))
     expect refused_with("--notice part.txt acme table.csv").lines() == [
       "refile: submission 0001 of tax year 2026 is waiting, with no verdict yet on 1 of 2 records; "
-        + "save its next notice as acme/0001/notice.txt, or add --file-ahead to file what's safe now",
+        + "save its next notice as acme/0001/notice.txt, "
+        + "or add --file-ahead to file what's safe now",
       "refile: part.txt wasn't saved",
     ]
   })

@@ -21,7 +21,7 @@ test -z "$(awk 'length != 143' acme/0001/submission.txt)"
 code=0
 "$PROGRAM" acme table.csv 2> err || code=$?
 test "$code" = 1
-grep -F 'waiting for its notice' err
+grep -F 'no verdict yet on 2 of 2 records' err
 
 answer 0001 '/BOB RAY/s/^A\(.*\)/R\1NO MATCH/'
 "$PROGRAM" acme table.csv | grep -F '1 original, 0 amended, 0 canceled; 1 unchanged'
