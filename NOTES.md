@@ -1,10 +1,7 @@
 # Notes
 
 ## Open questions about the spec
-1. **Should a run that's refused still save its notices?** Rule 6 says that nothing is written, so
-   it doesn't, and it says so. That includes a sound notice that leaves some records waiting, unless
-   the run has `--file-ahead`. So to put such a notice away, add that option, which may also file
-   something, or give the notice again with the rest of the answer.
+None.
 
 ## Rules that must always hold
 1. Nothing held back is lost: once every verdict is in, one more submission, if accepted, leaves the
@@ -26,6 +23,7 @@
 12. A notice given by `--notice` leads to the same submission and sheet as one that I put in place
     by hand.
 13. A notice is only ever saved with the submission that it answers.
+14. What a refusal tells me about my notices is true.
 
 ## Other rules
 - A rejected amendment or cancellation goes again as what it was, with the table's latest figures.
@@ -110,6 +108,7 @@
   folder is made. A bad table is reported instead of a bad notice.
 - A notice that was lost can be put back this way.
 - A run that's refused for any reason saves none of its notices. Unless it's a dry run, standard
-  error ends with a line for each, which says so.
+  error ends with a line for each. That says where it's already saved, if the numbered folder that
+  its header names has a readable notice with the same bytes, and otherwise that it wasn't saved.
 - The notices are saved one at a time, each whole or not at all, before the new submission. If the
   run is cut short, the same command finishes the job.

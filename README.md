@@ -50,8 +50,9 @@ its header names, and counts its verdicts on that run. Repeat the option for sev
   that's there already isn't saved again.
 - It's refused if it isn't a sound notice, answers another year or a submission that the folder
   doesn't have, quotes a record that wasn't in that submission, or contradicts another notice.
-- **A run that's refused for any reason saves no notice**, and says so. So one that leaves some
-  records waiting needs `--file-ahead` too.
+- **A run that's refused for any reason saves no notice**, so one that leaves some records waiting
+  needs `--file-ahead` too. The refusal says of each that it wasn't saved, or where it's already
+  saved.
 - A dry run counts the verdicts, and saves nothing.
 - If a run is cut short, some notices may be saved without the submission. Run the same command
   again.

@@ -31,7 +31,7 @@ pub type Given {
   is_stored: Bool = false,  // its submission's folder has this very text already
 }
 
-pub fn read_given(file: Path) -> Given {
+fn read_given(file: Path) -> Given {
   claim if succeeds { result.is_from(file) }
 
   text = io.read(file).into_text() else fail BadHistory { message: "{file}: this isn't plain text" }
@@ -41,6 +41,30 @@ pub fn read_given(file: Path) -> Given {
 
 pub spec fn Given.is_from(self, file: Path) -> Bool {
   any io.read(path) returned contents { path == file and contents == @text.bytes }
+}
+
+// What came of reading such a file. A failure is kept for later, as a bad table is reported first.
+pub type Download = given(Given) | unsound(BadHistory) | unreadable(io.Error)
+
+pub fn read_download(file: Path) -> Download {
+  claim if result is :given(given) { given.is_from(file) }
+
+  given = read_given(file) catch failure {
+    return match failure {
+      BadHistory(bad) => :unsound(bad)
+      io.Error(e) => :unreadable(e)
+    }
+  }
+
+  :given(given)
+}
+
+pub fn Download.to_given(self) -> Given {
+  match self {
+    :given(given) => given
+    :unsound(bad) => fail bad
+    :unreadable(e) => fail e
+  }
 }
 
 // The submission whose folder a notice goes in, and its name there.
@@ -433,6 +457,22 @@ pub fn refuse_waiting(folder: Path, agency: Agency) {
       + "with no verdict yet on {count} of {agency.record_counts[number]} records; "
       + "save its next notice as {path}, or add --file-ahead to file what's safe now",
   }
+}
+
+// Returns where the submission that a given notice answers has it already, byte for byte. This is
+// for a run that's been refused, perhaps for a damaged folder, so it passes over what it can't
+// read.
+pub fn find_saved(folder: Path, download: Download) -> Path? {
+  :given(given) = download else return none
+  place = place_of(folder, given.header.number)
+  names = notice_names(place) catch _ { return none }
+  for name in names {
+    path = file_in(place, name)
+    stored = io.read(path) catch _ { continue }
+    if stored == given.text.bytes { return path }
+  }
+
+  none
 }
 
 // Saving a notice over an earlier one would lose that one's verdicts.

@@ -12,7 +12,7 @@ import ./client_table { BadTable, ClientTable }
 import ./dropped_payers { WrongPayers }
 import ./explanation
 import ./filing { CannotFile }
-import ./filings_folder { BadHistory, History, Incoming }
+import ./filings_folder { BadHistory, Download, History, Incoming }
 import ./records { Tin }
 
 // Writes the correction records that bring the agency into agreement with a client's table.
@@ -68,7 +68,9 @@ claim never uses filings_folder.save_notice except [run]
 const refused: u8 = 1
 const file_error: u8 = 2
 
-fn run(options: Options) {
+// Leaves the given notices in `downloads`, for a refusal to report on. One may be a pipe, which
+// can't be read again.
+fn run(options: Options, edit downloads: List<Download>) {
   claim if options.dry_run {
     filings_folder.add never called
       and filings_folder.save_notice never called
@@ -151,8 +153,10 @@ fn run(options: Options) {
 
   folder = options.folder.path()
   dropped = options.dropped.map(payer => payer.tin)
-  client = client_table.parse(io.read_text(options.table_file.path()))
-  given = options.notices.map(file => filings_folder.read_given(file.path()))
+  table_text = io.read_text(options.table_file.path())
+  downloads = options.notices.map(file => filings_folder.read_download(file.path()))
+  client = client_table.parse(table_text)
+  given = downloads.map(download => download.to_given())
   is_new = options.first and not io.exists(folder)
   if is_new { filings_folder.refuse_strays(folder, [], given) }
   if options.dry_run {
@@ -223,8 +227,18 @@ fn report(exit_code: u8, message: Str) -> u8 {
   io.report(exit_code, "refile: {system.unquoted_line(message)}")
 }
 
+// A run that's refused saves no notice, but some may be in place already.
+fn report_notices(options: Options, downloads: [Download]) {
+  for at, file in options.notices {
+    _ = report(refused, match filings_folder.find_saved(options.folder.path(), downloads[at]) {
+      some(path) => "{file.path()} is already saved as {path}"
+      none => "{file.path()} wasn't saved"
+    })
+  }
+}
+
 fn main() -> u8 {
-  claim before run(options) {
+  claim before run(options, _) {
     run never called and last cli.read<Options> returned given and identical(given, options)
   }
 
@@ -232,7 +246,8 @@ fn main() -> u8 {
   claim if run called { (result == 0) == (run returned _) }
 
   options = cli.read<Options>("refile") catch e { return cli.report(e) }
-  run(options) catch failure {
+  var downloads = List<Download>()
+  run(options, edit downloads) catch failure {
     exit_code = match failure {
       BadTable(bad) => {
         for mistake in bad.mistakes {
@@ -251,10 +266,7 @@ fn main() -> u8 {
       error.Error(e) => report(file_error, "couldn't save the submission: {e.detail()}")
     }
 
-    if exit_code == refused and not options.dry_run {
-      for file in options.notices { _ = report(refused, "{file.path()} wasn't saved") }
-    }
-
+    if exit_code == refused and not options.dry_run { report_notices(options, downloads) }
     return exit_code
   }
 

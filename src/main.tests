@@ -871,6 +871,25 @@ test "whatever the refusal, it says truly whether each given notice is in place"
   })
 }
 
+test "a saved notice is found behind one that isn't text, or can't be read" with scenarios {
+  damaged = each("acme/0001/notice.txt", "acme/0001/notice.txt/a")
+  with_download(() => {
+    write_file(damaged, flawed_notice(:binary))
+    write_file("acme/0001/notice-2.txt", contents("ack.txt"))
+    write_file("table.csv", "")
+    expect refused_with("--notice ack.txt acme table.csv")
+      .ends_with("refile: ack.txt is already saved as acme/0001/notice-2.txt\n")
+  })
+}
+
+test "a run that's refused after waiting for another knows what that one saved" with scenarios {
+  command = "--notice ack.txt acme table.csv"
+  with_download(() => {
+    write_file("table.csv", table_of([ann_row, bob_row, dunn_row, dee_row]))
+    check_concurrent(command, command)
+  })
+}
+
 test "whatever fails, a notice is saved whole or not at all" with scenarios {
   with_download(() => check_all_or_nothing("--notice ack.txt acme table.csv"))
 }

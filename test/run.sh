@@ -49,3 +49,11 @@ test "$(head -n 2 out | tr '\n' ' ')" = 'Saved acme/0003/notice.txt Saved acme/0
 cmp 'ack (3).txt' acme/0003/notice.txt
 cmp downloads/reply acme/0003/notice-2.txt
 test "$("$PROGRAM" --notice downloads/reply acme empty.csv)" = "$(tail -n 1 out)"
+
+# A piped notice can only be read once, and a refusal still has to know it.
+for options in '--first acme empty.csv' 'acme downloads/reply'; do
+  code=0
+  cat downloads/reply | "$PROGRAM" --notice /dev/stdin $options 2> err || code=$?
+  test "$code" = 1
+  test "$(tail -n 1 err)" = 'refile: /dev/stdin is already saved as acme/0003/notice-2.txt'
+done
