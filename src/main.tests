@@ -890,6 +890,31 @@ test "a run that's refused after waiting for another knows what that one saved" 
   })
 }
 
+test "a plain file that's named with digits is ignored" with scenarios {
+  with_tool(() => {
+    write_file("acme/1099", "Ask about the missing forms.\n")
+    expect file_first().stderr == ""
+    write_file("acme/20260001", answer_to("0001"))
+    write_file("table.csv", table_of([ann_row, bob_row, dunn_row]))
+    expect run_command("--notice acme/20260001 acme table.csv") == CommandResult {
+      stdout: "Saved acme/0001/notice.txt\n"
+        + "Wrote acme/0002: 1 original, 0 amended, 0 canceled; 2 unchanged and left out\n",
+    }
+  })
+}
+
+test "a plain file with the next submission's name stops the run, and is named" with scenarios {
+  mode = each("", "--dry-run")
+  (path, arguments) = each(("acme/0002", "--notice ack.txt acme"), ("new/0001", "--first new"))
+  with_download(() => {
+    write_file(path, "mine")
+    before = every_file()
+    expect run_command("{mode} {arguments} table.csv")
+      == CommandResult { exit_code: 2, stderr: "refile: {path}: it isn't a folder\n" }
+    expect every_file() == before
+  })
+}
+
 test "whatever fails, a notice is saved whole or not at all" with scenarios {
   with_download(() => check_all_or_nothing("--notice ack.txt acme table.csv"))
 }
