@@ -188,3 +188,46 @@ test "a history is only accepted if every submission in sight was replayed" (ext
     expect load("acme", is_first: false).agency.held == paying_ann(2)
   }
 }
+
+// Something that's named with digits, beside two submissions.
+table Digits | spelling: Str {
+  zeros      | "0000"
+  between    | "00010"
+  next       | "0003"
+  later      | "0004"
+  form       | "1099"
+  short      | "3"
+  long       | "99999999999999999999"
+}
+
+type Entry = plain_file | empty_folder | link_to_file | broken_link
+type Entries = List<(Digits, Entry)> where it.size <= 3
+
+test "a name of digits is passed over just if it's a plain file that isn't in the way" (
+  entries: Entries,
+) {
+  file_amounts(2)
+  by_name = Map.of_pairs(entries)
+  for name, entry in by_name {
+    path: Path = "acme/{name.spelling}"
+    match entry {
+      :plain_file => io.save(path, "mine")
+      :empty_folder => io.make_folders(path)
+      :link_to_file => file_details.make_symlink("0001/notice.txt", path)
+      :broken_link => file_details.make_symlink("nowhere", path)
+    }
+  }
+
+  if by_name.all((name, entry) => entry is :plain_file and name is not :next) {
+    expect load("acme", is_first: false).agency.held == paying_ann(2)
+  } else {
+    expect load("acme", is_first: false) fails
+  }
+}
+
+test "a submission whose numbered folder is a link is replayed" {
+  file_amounts(2)
+  io.rename("acme/0002", "acme/.kept")
+  file_details.make_symlink(".kept", "acme/0002")
+  expect load("acme", is_first: false).agency.held == paying_ann(2)
+}
