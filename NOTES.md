@@ -24,6 +24,7 @@ None.
     by hand.
 13. A notice is only ever saved with the submission that it answers.
 14. What a refusal tells me about my notices is true.
+15. No submission or notice in its proper place is overlooked, and no file of mine is replaced.
 
 ## Other rules
 - A rejected amendment or cancellation goes again as what it was, with the table's latest figures.
@@ -67,7 +68,9 @@ None.
 - A header that repeats one of the seven columns is refused.
 - Deleting the latest submission's folder withdraws it. Nothing else records that it was made, so if
   it had been sent, its records are filed again under the same number.
-- Numbered folders have to run from 0001 with no gap. Other names in the folder are ignored.
+- Numbered folders have to run from 0001 with no gap. Other names in the folder are ignored, and so
+  is a plain file that's named with digits. But one with the next submission's name stops the run,
+  with 2, even if there's nothing to file. A link that's named with digits is taken for a folder.
 - A submission.txt anywhere else in the folder, at any depth, is refused, even if it's a backup or
   another year's. Hidden folders and links aren't searched, and a folder that can't be read stops
   the run.

@@ -113,10 +113,9 @@ pub fn load(folder: Path, is_first: Bool, take given: List<Given> = []) -> Histo
 
   claim if succeeds { replay never failed and is_replayed_so_far(result.agency) }
 
-  // Those are all of the numbered names in the folder.
+  // Those are all of the submissions in the folder.
   claim if succeeds {
-    any io.list_names(listed) returned names {
-      found = names.filter(name => is_numbered(name))
+    any submission_names(listed) returned found {
       listed == folder
         and found.size == replay.calls.size
         and every index, name in found { name == zero_padded(index + 1, 4) }
@@ -128,7 +127,7 @@ pub fn load(folder: Path, is_first: Bool, take given: List<Given> = []) -> Histo
 
   refuse_out_of_place(folder, folder, :top)
 
-  numbered = io.list_names(folder).filter(name => is_numbered(name))
+  numbered = submission_names(folder)
   refuse_strays(folder, numbered, given)
   if numbered.is_empty() and not is_first {
     fail BadHistory {
@@ -161,6 +160,42 @@ pub fn load(folder: Path, is_first: Bool, take given: List<Given> = []) -> Histo
   }
 
   History { agency, incoming }
+}
+
+// Returns the folder's numbered names, apart from its plain files. Fails if one of those has the
+// name that the next submission needs.
+fn submission_names(folder: Path) -> List<Text> {
+  claim if succeeds {
+    any io.list_names(listed) returned names {
+      listed == folder and every name in names {
+        result.has(name) or not is_numbered(name) or was_plain_file(file_in(folder, name))
+      }
+    }
+  }
+
+  var numbered = List<Text>()
+  for name in io.list_names(folder) {
+    if not is_numbered(name) { continue }
+    path = file_in(folder, name)
+    if kind_of(path) is not :file {
+      numbered.push(name)
+    } else if name == (numbered.size + 1).zero_pad(4) {
+      fail io.error(path, :not_folder)
+    }
+  }
+
+  numbered
+}
+
+spec fn was_plain_file(path: Path) -> Bool {
+  any file_details.metadata(asked, follow) returned found {
+    asked == path and not follow and found?.kind == :file
+  }
+}
+
+// This doesn't follow a link. A name that was listed, but can't be looked up, isn't passed over.
+fn kind_of(path: Path) -> system.FileKind {
+  file_details.metadata(path, follow: false)?.kind else fail io.error(path, :missing)
 }
 
 // Fails if a notice answers a submission that isn't among these numbered folders.
@@ -240,8 +275,7 @@ fn refuse_out_of_place(folder: Path, place: Path, level: Level) {
       }
     }
 
-    found = file_details.metadata(path, follow: false) else fail io.error(path, :missing)
-    if found.kind is :folder {
+    if kind_of(path) is :folder {
       is_in_place = level is :top and is_numbered(name)
       refuse_out_of_place(folder, path, if is_in_place { :numbered } else { :other })
     }
