@@ -138,6 +138,21 @@ test "a submission may be answered in parts, which may repeat a verdict" with sc
   })
 }
 
+test "notice-02.txt is read before notice-3.txt" with scenarios {
+  with_tool(() => {
+    expect file_first().exit_code == 0
+    answer_part("notice.txt", "ANN", "A")
+    answer_part("notice-02.txt", "BOB", "RBAD TIN")
+    answer_part("notice-3.txt", "BOB", "RSEE EARLIER NOTICE")
+    expect run_command("--dry-run acme table.csv").stdout.lines().last()
+      == "    The last notice rejected the original (BAD TIN)."
+
+    answer_part("notice-3.txt", "BOB", "A")
+    expect refused_with("acme table.csv")
+      .starts_with("refile: acme/0001/notice-3.txt: an earlier notice has the opposite verdict")
+  })
+}
+
 test "a further notice is read even if it isn't needed, and has to be sound" with scenarios {
   mode = each("", "--file-ahead")
   with_history(() => {
