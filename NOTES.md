@@ -79,9 +79,11 @@ None.
 
 ### Notices in parts, and filing ahead
 - A submission's notices are notice.txt and every notice-N.txt beside it, where N is any digits.
-  They're read in order of number, and a gap is allowed. Other names are ignored.
+  notice.txt is read first, then the others by N's value, and equal values in ASCII order of name.
+  A gap is allowed. Other names are ignored.
 - A further notice may repeat a verdict, and the first reason that was given stands. An opposite
-  verdict is refused, naming the later file. One notice still can't have two verdicts on a record.
+  verdict is refused, naming the later file in that order. One notice still can't have two verdicts
+  on a record.
 - A sent record with no verdict is *waiting*. Without `--file-ahead` it refuses the run, and the
   message names the earliest such submission, a free name for its notice, and the option. It counts
   that one's waiting records, allowing for any given notices, as `no verdict yet on 1 of 2 records`.

@@ -368,7 +368,13 @@ fn notice_names(place: Path) -> List<Text> {
   if io.exists(file_in(place, notice_file)) { [notice_file] + in_order } else { in_order }
 }
 
-fn in_reading_order(names: [Text]) -> List<Text> { names.sorted_by(name => (name.size, name[..])) }
+// A number may be too long for an Int, so it's compared by its digits.
+fn in_reading_order(names: [Text]) -> List<Text> {
+  names.sorted_by(name => {
+    digits = name.trim_prefix("notice-").trim_suffix(".txt").trim_start_chars("0")
+    (name != notice_file, digits.size, digits, name[..])
+  })
+}
 
 // Returns the names of a submission's notices, and then those that its incoming ones will have.
 fn names_with(incoming: Incoming, folder: Path, number: Int) -> List<Text> {
