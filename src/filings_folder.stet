@@ -26,7 +26,7 @@ fn file_of(folder: Path, number: Int, name: Str) -> Path { file_in(place_of(fold
 // A notice that was named on the command line. It's read once, so what's saved is what was checked.
 pub type Given {
   file: Path,
-  text: Text,
+  text: Frozen<Text>,
   header: Header,
   is_stored: Bool = false,  // its submission's folder has this very text already
 }
@@ -36,7 +36,7 @@ fn read_given(file: Path) -> Given {
 
   text = io.read(file).into_text() else fail BadHistory { message: "{file}: this isn't plain text" }
   header = notice.header_of(text) catch Mistake(mistake) { fail bad_line(file, mistake) }
-  Given { file, text, header }
+  Given { file, text: Frozen.of(text), header }
 }
 
 pub spec fn Given.is_from(self, file: Path) -> Bool {
@@ -76,10 +76,12 @@ pub type Incoming = Map<Slot, Given>
 // This text was read, without a mistake, as a notice for the submission in that numbered folder.
 pub spec fn Given.answers(self, folder: Path, number: Int) -> Bool {
   any notice.parse(text, sent) returned _ {
-    text == @text and sent.header.number == number and any submission.parse(stored) returned own {
-      identical(own, sent)
-        and io.read_text(file_of(folder, number, submission_file)) returned stored
-    }
+    text == @text.value
+      and sent.header.number == number
+      and any submission.parse(stored) returned own {
+        identical(own, sent)
+          and io.read_text(file_of(folder, number, submission_file)) returned stored
+      }
   }
 }
 
@@ -231,7 +233,8 @@ fn find_slots(folder: Path, take given: List<Given>) -> Incoming {
     number = one.header.number
     place = place_of(folder, number)
     twin = notice_names(place).first_where(name => {
-      not incoming.has(Slot { number, name }) and io.read_text(file_in(place, name)) == one.text
+      not incoming.has(Slot { number, name })
+        and io.read_text(file_in(place, name)) == one.text.value
     })
 
     slot = Slot { number, name: twin else free_notice_name(names_with(incoming, folder, number)) }
@@ -461,7 +464,7 @@ fn read_verdicts(
 
 spec fn is_text_of(folder: Path, slot: Slot, incoming: Incoming, text: Str) -> Bool {
   if incoming.get(slot) is some(given) {
-    text == given.text
+    text == given.text.value
   } else {
     last io.read_text(file_of(folder, slot.number, slot.name)) returned text
   }
@@ -472,7 +475,7 @@ spec fn were_parsed(names: [Text], incoming: Incoming, sent: submission.Submissi
     slot.number != sent.header.number
       or not names.has(slot.name)
       or any notice.parse(text, answered) returned _ {
-        text == one.text and identical(answered, sent)
+        text == one.text.value and identical(answered, sent)
       }
   }
 }

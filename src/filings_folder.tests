@@ -148,7 +148,7 @@ test "a given notice isn't dropped if another is put in its slot by hand during 
   io.save("acme/0001/notice-2.txt", texts[1])
   for _ in 0..2 { Fs.list.answer_next(:ok([])) }
   incoming = find_slots("acme", given)
-  expect incoming.map((_, one) => copy one.text) == texts
+  expect incoming.map((_, one) => copy one.text.value) == texts
 
   taken = Slot { number: 1, name: "notice-2.txt" }
   expect save_notice("acme", taken, incoming[taken]) fails io.Error { reason: :exists, .. }
