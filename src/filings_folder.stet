@@ -169,14 +169,15 @@ pub fn load(folder: Path, is_first: Bool, take given: List<Given> = []) -> Histo
 fn submission_names(folder: Path) -> List<Text> {
   claim if succeeds {
     any io.list_names(listed) returned names {
-      listed == folder and every name in names {
-        result.has(name) or not is_numbered(name) or was_plain_file(file_in(folder, name))
-      }
+      listed == folder and overlooks_none(result, folder, names)
     }
   }
 
   var numbered = List<Text>()
-  for name in io.list_names(folder) {
+  names = io.list_names(folder)
+  for at, name in names {
+    invariant overlooks_none(numbered, folder, names[..at])
+
     if not is_numbered(name) { continue }
     path = file_in(folder, name)
     if kind_of(path) is not :file {
@@ -187,6 +188,12 @@ fn submission_names(folder: Path) -> List<Text> {
   }
 
   numbered
+}
+
+spec fn overlooks_none(numbered: [Text], folder: Path, names: [Text]) -> Bool {
+  every name in names {
+    numbered.has(name) or not is_numbered(name) or was_plain_file(file_in(folder, name))
+  }
 }
 
 spec fn was_plain_file(path: Path) -> Bool {
