@@ -62,6 +62,17 @@ pub fn Agency.answering(take self, sent: Submission, verdicts: Verdicts) -> Agen
     }
   }
 
+  claim if succeeds {
+    every number: Number {
+      result.record_counts.get(number)
+        == if number == sent.header.number {
+          some(sent.changes.size)
+        } else {
+          (old @record_counts).get(number)
+        }
+    }
+  }
+
   claim if succeeds and (old self).can_accept_waiting() { result.can_accept_waiting() }
 
   // It only fails if a notice was lost, or if the agency couldn't accept a record that it hasn't

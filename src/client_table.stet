@@ -286,6 +286,7 @@ spec fn says(
   withheld = cell_under(header, row, :withheld)
   row.size == header.size
     and year is not none
+    and is_undamaged_as_written(header, row)
     and cells.year(cell_under(header, row, :year)) == year
     and cells.tin(cell_under(header, row, :payer_tin)) == identity.payer
     and cells.account(cell_under(header, row, :account)) == identity.account
@@ -325,7 +326,18 @@ spec fn is_undamaged(identity: Identity, figures: Figures) -> Bool {
   not cells.is_spreadsheet_error(identity.name)
     and not cells.is_spreadsheet_error(identity.account)
     and not cells.is_exponent(identity.account)
+    and not cells.has_lost_letter(identity.name)
+    and not cells.has_lost_letter(identity.account)
     and figures.withheld <= figures.paid
+}
+
+// This damage no longer shows once the cells have been read.
+spec fn is_undamaged_as_written(header: [Column?], row: RawRow) -> Bool {
+  not cells.is_misdecoded(cell_under(header, row, :payee_name))
+    and not cells.is_misdecoded(cell_under(header, row, :account))
+    and not cells.has_three_places(cell_under(header, row, :paid))
+    and (cell_under(header, row, :withheld).is_blank()
+      or not cells.has_three_places(cell_under(header, row, :withheld)))
 }
 
 spec fn has_distinct_accounts(wanted: Returns) -> Bool {

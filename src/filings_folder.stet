@@ -513,6 +513,11 @@ pub fn refuse_waiting(folder: Path, agency: Agency) {
 // for a run that's been refused, perhaps for a damaged folder, so it passes over what it can't
 // read.
 pub fn find_saved(folder: Path, download: Download) -> Path? {
+  claim if result is some(path) {
+    download is :given(one)
+      and any io.read(file) returned contents { file == path and contents == one.text.bytes }
+  }
+
   :given(given) = download else return none
   place = place_of(folder, given.header.number)
   names = notice_names(place) catch _ { return none }
