@@ -31,6 +31,11 @@ numbered folder, in the fixed-width format that [FORMAT.md](FORMAT.md) describes
   `#CALC!`, and other garbling, such as `Jos?`, are filed** as they stand.
 - **A spreadsheet may drop an account's leading zeros.** `007` and `7` are different accounts, so
   that would cancel the return and refile it. Format the column as text.
+- **A table that's cut short inside its last cell can be filed as it stands**, with `4` for `40`.
+- A notice or a numbered folder that links outside `FOLDER` stops the run.
+- `FOLDER` can't be written as `f/.`, so write `f`.
+- A plain file in `FOLDER` that's named with digits is ignored, unless it has the next submission's
+  name. That stops the run until you move it.
 - The sheet's list **"Rejected last time" covers just the latest submission**. If an earlier one's
   record is rejected late, and the table then drops or renames that payee, no sheet mentions it.
 - The exit code is 0 on success, 1 if the table, the history, a notice or the named payers are
@@ -101,14 +106,16 @@ have the same payee TIN, or the same payer and account.
 - If the header and the CSV itself are sound, each of those rows gives either a return or a mistake.
   One mistake is enough to refuse the table.
 - No return in an accepted table has more withheld than paid, a name or an account that was
-  recognized as a spreadsheet's error, or an account that was recognized as an exponent.
+  recognized as a spreadsheet's error or as garbled, an account that was recognized as an exponent,
+  or an amount that was recognized as having three digits after the point.
 - What a single cell means is only tested: that `$1,200.50` is 120050 cents, that `12345-6789` isn't
-  a TIN, that `#N/A` is an error, or that `Payee Name` names a column.
+  a TIN, that `#N/A` is an error, that `LÃ³pez` is garbled, or that `Payee Name` names a column.
 
 **What the agency holds.**
 - It's worked out from every numbered folder, once each and in order from 0001, with all of the
   notices that were found there or given by `--notice`. If one of them is refused, nothing is filed.
-  Finding the notices, and noticing a submission that was moved or renamed, are only tested.
+  Finding the notices, putting them in order, and noticing a submission that was moved or renamed,
+  are only tested.
 - A submission is read as just the records that it has, by FORMAT.md's columns.
 - A record counts as accepted only if a notice says `A` for that very record, figures and all, and
   none says `R`. It counts as rejected only if one says `R`, and none says `A`. It's waiting if none
@@ -123,6 +130,8 @@ have the same payee TIN, or the same payer and account.
 - What's saved is a file that you named, byte for byte. None is saved before the table, the history
   and the named payers have been accepted.
 - That each new one does get saved, under a name that later runs will read, is only tested.
+- The file in which a refusal finds one already saved has the same bytes. That it's always found,
+  and is a notice of the right submission, is only tested.
 
 **The corrections, when nothing is waiting.**
 - If the agency accepts the whole submission, it holds exactly the table's figures.
@@ -174,6 +183,8 @@ stops at an end line. The run stops if it doesn't.
 - Reading the command line, the names of the files in the folder, and which exit code a failure has.
 - What's printed: the `Saved` lines, that it says "Nothing to file yet" while a record is waiting,
   which refusal is reported if there are several, and the lines, payers and counts that it names.
+- What a refusal says of your notices. That's compared with the folder at each stage where a run can
+  be refused, and its count of waiting records with a model's.
 - Reading amounts, TINs and names, and reporting a table's bad rows, against plain models.
 - The explanation sheet. Adding up a payer's records is proved, but not what the sheet then shows.
   Generated seasons of edits, rejections and late verdicts compare each submission, its summary and
