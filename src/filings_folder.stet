@@ -169,14 +169,14 @@ pub fn load(folder: Path, is_first: Bool, take given: List<Given> = []) -> Histo
 fn submission_names(folder: Path) -> List<Text> {
   claim if succeeds {
     any io.list_names(listed) returned names {
-      listed == folder and overlooks_none(result, folder, names)
+      listed == folder and are_submissions_among(result, folder, names)
     }
   }
 
   var numbered = List<Text>()
   names = io.list_names(folder)
   for at, name in names {
-    invariant overlooks_none(numbered, folder, names[..at])
+    invariant are_submissions_among(numbered, folder, names[..at])
 
     if not is_numbered(name) { continue }
     path = file_in(folder, name)
@@ -190,8 +190,8 @@ fn submission_names(folder: Path) -> List<Text> {
   numbered
 }
 
-spec fn overlooks_none(numbered: [Text], folder: Path, names: [Text]) -> Bool {
-  every name in names {
+spec fn are_submissions_among(numbered: [Text], folder: Path, names: [Text]) -> Bool {
+  (every name in numbered { names.has(name) }) and every name in names {
     numbered.has(name) or not is_numbered(name) or was_plain_file(file_in(folder, name))
   }
 }
