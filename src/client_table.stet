@@ -323,6 +323,8 @@ spec fn has_every_row(client: ClientTable, header: [Column?], rows: [RawRow]) ->
 }
 
 spec fn is_undamaged(identity: Identity, figures: Figures) -> Bool {
+  opaque
+
   not cells.is_spreadsheet_error(identity.name)
     and not cells.is_spreadsheet_error(identity.account)
     and not cells.is_exponent(identity.account)
