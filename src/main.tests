@@ -2,7 +2,10 @@
 import server/scenarios { CommandResult, check_all_or_nothing, check_concurrent, run_command }
 import server/scenarios { read_file, write_file }
 import ./samples { notice_for, table_of }
-import ./sheet_model { Facts, Rejection, Sent, accepting, hold_back }
+import ./end_to_end/agency_model { Rejection, Sent, accepting, hold_back, needed_records }
+import ./end_to_end/columns { amounts_of, identity_of, is_record, paid_in, payer_of, totals_in }
+import ./end_to_end/columns { withheld_in }
+import ./end_to_end/sheet_model { Facts }
 
 const ann_row = "2026,110000001,A1,200000001,Ann Lee,1000.00,0"
 const bob_row = "2026,110000001,B2,200000002,Bob Ray,2500.00,100.00"
@@ -1023,37 +1026,15 @@ fn model_returns(rows: Map<Slot, Row>) -> Map<Text, Text> {
   }))
 }
 
-fn is_record(line: Str) -> Bool { line[0] is 'O' | 'A' | 'C' }
-
-// The records that turn one set of returns into another, in filing order.
-fn model_needed(held: Map<Text, Text>, wanted: Map<Text, Text>) -> List<Text> {
-  var needed = List<Text>()
-  for identity, amounts in wanted {
-    if not held.has(identity) {
-      needed.push("O{identity}{amounts}")
-    } else if held[identity] != amounts {
-      needed.push("A{identity}{amounts}")
-    }
-  }
-
-  for identity, _ in held {
-    if not wanted.has(identity) { needed.push("C{identity}{"0".repeat(24)}") }
-  }
-
-  needed.sorted_by(record => sheet_model.filing_order(record))
-}
-
-fn number_in(columns: Str) -> Int { columns.to_int() else panic("{columns} isn't a number") }
-
 fn expect_totals(sent: Str) {
   for payer in ["110000000", "110000001"] {
-    own = sent.lines().filter(line => is_record(line) and line[1..10] == payer)
+    own = sent.lines()
+      .filter(line => is_record(line) and payer_of(identity_of(line)) == payer)
+      .map(record => amounts_of(record))
     stated = sent.lines().filter(line => line.starts_with("T{payer}"))
     expect stated.size == min(own.size, 1)
     for line in stated {
-      expect number_in(line[10..22]) == own.size
-      expect number_in(line[22..46]) == own.sum(record => number_in(record[119..131]))
-      expect number_in(line[46..70]) == own.sum(record => number_in(record[131..143]))
+      expect totals_in(line) == (own.size, own.sum(paid_in), own.sum(withheld_in))
     }
   }
 }
@@ -1118,7 +1099,7 @@ fn Model.refile(edit self, is_ahead: Bool) {
   }
 
   expected = accepting(@held, @waiting.map(sent => copy sent.record))
-  needed = model_needed(expected, wanted)
+  needed = needed_records(expected, wanted)
   held_back = hold_back(needed, @waiting)
   sent = needed.filter(record => not held_back.has(record))
   expect accepting(accepting(expected, sent), held_back) == wanted
@@ -1156,10 +1137,10 @@ fn Model.refile(edit self, is_ahead: Bool) {
 
   @filed = number
   for record in sent {
-    identity = record[1..119]
+    identity = identity_of(record)
     expect @held.get(identity) != wanted.get(identity)
-    expect @waiting.all(earlier => earlier.record[1..119] != identity)
-    @rejected.retain(earlier => earlier.record[1..119] != identity)
+    expect @waiting.all(earlier => identity_of(earlier.record) != identity)
+    @rejected.retain(earlier => identity_of(earlier.record) != identity)
     @waiting.push(Sent { record, number })
   }
 }

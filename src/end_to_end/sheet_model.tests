@@ -1,9 +1,8 @@
 // What an explanation sheet has to say, worked out from FORMAT.md's columns. It calls none of the
 // program's code.
-
-pub data Rejection { record: Text, reason: Text, number: Int }
-
-pub data Sent { record: Text, number: Int }
+import ./agency_model { Rejection, Sent, accepting, filing_order, hold_back, share_an_account }
+import ./columns { account_of, amounts_of, identity_of, letter_of, name_of, paid_in, payer_of }
+import ./columns { tin_of, withheld_in }
 
 // `held` and `wanted` map a record's identity columns to its amount columns.
 pub data Facts {
@@ -16,52 +15,10 @@ pub data Facts {
   held_back: List<Text>,  // in the order in which they'd be filed
 }
 
-fn payer_of(identity: Str) -> Str { identity[..9] }
-fn account_of(identity: Str) -> Str { identity[9..29].trim() }
-fn tin_of(identity: Str) -> Str { identity[29..38] }
-fn name_of(identity: Str) -> Str { identity[38..].trim() }
-fn who(identity: Str) -> Text { "{name_of(identity)}, TIN {tin_of(identity)}" }
-fn share_an_account(one: Str, other: Str) -> Bool { one[..29] == other[..29] }
-
-pub fn filing_order(record: Str) -> (Str, Bool, Str) {
-  (record[1..30], record[0] != 'C', record[30..119])
-}
-
-fn are_related(one: Str, other: Str) -> Bool {
-  tin_of(one) == tin_of(other) or share_an_account(one, other)
-}
-
-// Returns the needed records that are related to a waiting one, or to another that's held back.
-pub fn hold_back(needed: [Text], waiting: [Sent]) -> List<Text> {
-  var held_back = List<Text>()
-  for _ in needed {
-    in_the_way = waiting.map(sent => copy sent.record) + held_back
-    held_back =
-      needed.filter(one => in_the_way.any(other => are_related(one[1..119], other[1..119])))
-  }
-
-  held_back
-}
-
-// Returns what the agency would hold after accepting these records, which it has to be able to.
-pub fn accepting(take held: Map<Text, Text>, records: [Text]) -> Map<Text, Text> {
-  for record in records {
-    identity = record[1..119]
-    expect held.has(identity) == (record[0] != 'O')
-    if record[0] == 'C' { _ = held.swap_remove(identity) } else { held[identity] = record[119..] }
-  }
-
-  held
-}
-
 fn Facts.waiting_records(self) -> List<Text> { @waiting.map(sent => copy sent.record) }
 fn Facts.expected(self) -> Map<Text, Text> { accepting(@held, @waiting_records()) }
 
-fn paid_in(amounts: Str) -> Int {
-  amounts[..12].to_int() else panic("{amounts} isn't a number")
-}
-
-fn withheld_in(amounts: Str) -> Int { paid_in(amounts[12..]) }
+fn who(identity: Str) -> Text { "{name_of(identity)}, TIN {tin_of(identity)}" }
 
 fn money(cents: Int) -> Text {
   if cents < 0 { return "-{money(-cents)}" }
@@ -73,7 +30,7 @@ fn both(amounts: Str) -> Text {
 }
 
 fn kind_of(record: Str) -> Str {
-  match record[0] {
+  match letter_of(record) {
     'O' => "Original"
     'A' => "Amendment"
     else => "Cancellation"
@@ -95,11 +52,11 @@ type Unread { lines: Deque<Text> }
 fn Unread.next(edit self) -> Text { @lines.pop_front() else "(the end of the sheet)" }
 
 pub fn Facts.summary(self) -> Text {
-  kinds = @sent.map(record => record[0])
+  kinds = @sent.map(record => letter_of(record))
   unsettled = @waiting_records() + @held_back
   unchanged = @wanted.count(
     (identity, amounts) => @held.get(identity) == amounts
-      and unsettled.all(record => record[1..119] != identity)
+      and unsettled.all(record => identity_of(record) != identity)
   )
   counts = if @waiting.is_empty() {
     ""
@@ -150,7 +107,7 @@ pub fn Facts.expect_sheet(self, sheet: Str) {
     expect unread.next() == "Payer {payer}"
     @expect_totals(payer, edit unread)
     for record in @sent {
-      if payer_of(record[1..]) == payer { @expect_record(record, edit unread) }
+      if payer_of(identity_of(record)) == payer { @expect_record(record, edit unread) }
     }
   }
 
@@ -164,7 +121,7 @@ fn totals_of(payer: Str, returns: Map<Text, Text>) -> (Int, Int, Int) {
   (own.size, own.sum(amounts => paid_in(amounts)), own.sum(amounts => withheld_in(amounts)))
 }
 
-fn columns(totals: (Int, Int, Int)) -> Text { "{totals.0} {money(totals.1)} {money(totals.2)}" }
+fn totals_row(totals: (Int, Int, Int)) -> Text { "{totals.0} {money(totals.1)} {money(totals.2)}" }
 
 // The net effect of accepting these records.
 fn effect_of(payer: Str, held: Map<Text, Text>, records: [Text]) -> (Int, Int, Int) {
@@ -181,21 +138,22 @@ fn Facts.expect_totals(self, payer: Str, edit unread: Unread) {
   held_back = effect_of(payer, @expected(), @held_back)
   parts = [before, waiting, net, held_back]
   expect (parts.sum(part => part.0), parts.sum(part => part.1), parts.sum(part => part.2)) == after
-  filed = totals_of(payer, Map.of(@sent, record => (copy record[1..119], copy record[119..])))
+  filed =
+    totals_of(payer, Map.of(@sent, record => (copy identity_of(record), copy amounts_of(record))))
   expect unread.next() == "Records Paid Withheld"
-  expect unread.next() == "The agency holds {columns(before)}"
-  if not @waiting.is_empty() { expect unread.next() == "Waiting {columns(waiting)}" }
-  expect unread.next() == "Net change {columns(net)}"
-  if not @waiting.is_empty() { expect unread.next() == "Held back {columns(held_back)}" }
-  expect unread.next() == "The client's table {columns(after)}"
-  expect unread.next() == "Filed in this submission {columns(filed)}"
+  expect unread.next() == "The agency holds {totals_row(before)}"
+  if not @waiting.is_empty() { expect unread.next() == "Waiting {totals_row(waiting)}" }
+  expect unread.next() == "Net change {totals_row(net)}"
+  if not @waiting.is_empty() { expect unread.next() == "Held back {totals_row(held_back)}" }
+  expect unread.next() == "The client's table {totals_row(after)}"
+  expect unread.next() == "Filed in this submission {totals_row(filed)}"
 }
 
 fn Facts.expect_record(self, record: Str, edit unread: Unread) {
-  identity = record[1..119]
-  amounts = record[119..]
+  identity = identity_of(record)
+  amounts = amounts_of(record)
   expect unread.next() == "{kind_of(record)}: {who(identity)}, account {account_of(identity)}"
-  match record[0] {
+  match letter_of(record) {
     'O' => {
       @expect_why_original(identity, unread.next())
       expect unread.next() == "Files {both(amounts)}."
@@ -220,7 +178,7 @@ fn Facts.expect_record(self, record: Str, edit unread: Unread) {
 
 fn Facts.expect_rejection(self, identity: Str, edit unread: Unread) {
   for earlier in @rejected {
-    if earlier.record[1..119] == identity { expect unread.next() == @rejection_line(earlier) }
+    if identity_of(earlier.record) == identity { expect unread.next() == @rejection_line(earlier) }
   }
 }
 
@@ -228,17 +186,17 @@ fn Facts.expect_why_original(self, identity: Str, line: Text) {
   held = @held.keys().filter(other => share_an_account(identity, other))
   rejected = @rejected.first_where(
     earlier => @is_from_last(earlier)
-      and earlier.record[0] == 'O'
-      and share_an_account(identity, earlier.record[1..])
+      and letter_of(earlier.record) == 'O'
+      and share_an_account(identity, identity_of(earlier.record))
   )
 
   if not held.is_empty() {
     // After a rejected cancellation the agency may hold several, and the sheet names one.
     expect held.map(other => "Refiled with a changed identity. It was {who(other)}.").has(line)
-  } else if @rejected.any(earlier => earlier.record[1..119] == identity) {
+  } else if @rejected.any(earlier => identity_of(earlier.record) == identity) {
     expect line == "Sent again as an original."
   } else if rejected is some(earlier) {
-    expect line == "Sent in place of the rejected original for {who(earlier.record[1..119])}."
+    expect line == "Sent in place of the rejected original for {who(identity_of(earlier.record))}."
   } else {
     expect line == "The agency has no return for this account."
   }
@@ -253,12 +211,12 @@ fn expect_movement(label: Str, from: Int, to: Int, edit unread: Unread) {
 fn Facts.expect_dropped_rejections(self, edit unread: Unread) {
   dropped = @rejected.filter(
     earlier => @is_from_last(earlier)
-      and (@sent + @held_back).all(record => record[1..119] != earlier.record[1..119])
+      and (@sent + @held_back).all(record => identity_of(record) != identity_of(earlier.record))
   )
   if dropped.is_empty() { return }
   expect unread.next() == "Rejected last time, and not sent again because the table has changed"
   for earlier in dropped.sorted_by(earlier => filing_order(earlier.record)) {
-    identity = earlier.record[1..119]
+    identity = identity_of(earlier.record)
     expect unread.next()
       == "{name_of(identity)} (TIN {tin_of(identity)}, account {account_of(identity)}, "
         + "payer {payer_of(identity)})"
@@ -279,14 +237,14 @@ fn Facts.expect_outstanding(self, edit unread: Unread) {
 
   if not @held_back.is_empty() { expect unread.next() == "Held back" }
   for record in @held_back {
-    identity = record[1..119]
+    identity = identity_of(record)
     expect unread.next()
       == "{kind_of(record)}: {who(identity)}, account {account_of(identity)}, "
         + "payer {payer_of(identity)}"
-    if record[0] == 'C' {
+    if letter_of(record) == 'C' {
       expect unread.next() == "Would remove {both(@expected()[identity])}."
     } else {
-      expect unread.next() == "Would file {both(record[119..])}."
+      expect unread.next() == "Would file {both(amounts_of(record))}."
     }
 
     in_the_way = @waiting.filter(sent => hold_back(@held_back, [sent]).has(record))
