@@ -1,4 +1,4 @@
-import ./samples { ann, bob, cy, figures, table_of }
+import ./samples { ann, bob, eve, figures, table_of }
 
 fn mistakes_in(text: Str) -> List<Text> {
   _ = parse(text) catch e {
@@ -13,9 +13,9 @@ test "a table is read as a spreadsheet exports it" {
     + "Ann Lee,a1,200-00-0001,11-0000001,\"$1,200.50\",30,2026,\"two\nlines\"\r\n"
     + ",,,,,,,\r\n"
     + " bob  ray ,B2,200000002,110000001,0,,2026,\r\n"
-    + "Cy O’Hara,C3,200000003,110000002,0.02,0.01,2026,\r\n"
+    + "Eve O’Hara,E5,200000005,110000002,0.02,0.01,2026,\r\n"
   wanted: Returns =
-    Map.of_pairs([(ann(), figures(120_050, 3000)), (bob(), figures(0)), (cy(), figures(2, 1))])
+    Map.of_pairs([(ann(), figures(120_050, 3000)), (bob(), figures(0)), (eve(), figures(2, 1))])
   expect parse(text) == ClientTable { year: 2026, wanted }
 }
 
@@ -239,7 +239,7 @@ test "the rows after one with too few or too many cells are still checked" {
   rows = table_of([
     "2026,110000001,A1,200000001,Ann Lee,1",
     "2026,110000001,B2,200000002,Bob Ray,1,200.50,0",
-    "2026,110000001,C3,20000003,Cy Orr,1,0",
+    "2026,110000001,C3,20000003,Cy Day,1,0",
   ])
   expect mistakes_in(rows) == [
     "2: {csv.ErrorKind.wrong_cell_count.message()}",
@@ -252,7 +252,7 @@ test "a quote that isn't closed is refused, and doesn't swallow the rows after i
   rows = table_of([
     "2026,110000001,A1,200000001,Ann Lee,1,0",
     `2026,110000001,B2,200000002,Bob Ray,1,"0`,
-    "2026,110000001,C3,200000003,Cy Orr,1,0",
+    "2026,110000001,C3,200000003,Cy Day,1,0",
   ])
   expect mistakes_in(rows) == ["3: {csv.ErrorKind.unclosed_quote.message()}"]
 }
@@ -293,12 +293,12 @@ test "a table is accepted, or its bad lines are reported, as a model says" (
       }
       :flawed(flaw) => {
         rows.push(match flaw {
-          :other_year => "2025,110000001,X{index},200000003,Cy Orr,1,0"
-          :no_amount => "2026,110000001,X{index},200000003,Cy Orr,,0"
-          :short => "2026,110000001,X{index},200000003,Cy Orr,1"
-          :zip_code => "2026,110000001,X{index},20000-0003,Cy Orr,1,0"
+          :other_year => "2025,110000001,X{index},200000003,Cy Day,1,0"
+          :no_amount => "2026,110000001,X{index},200000003,Cy Day,,0"
+          :short => "2026,110000001,X{index},200000003,Cy Day,1"
+          :zip_code => "2026,110000001,X{index},20000-0003,Cy Day,1,0"
           :failed_lookup => "2026,110000001,X{index},200000003,#N/A,1,0"
-          :exponent => "2026,110000001,1E+{index},200000003,Cy Orr,1,0"
+          :exponent => "2026,110000001,1E+{index},200000003,Cy Day,1,0"
         })
 
         bad_lines.push(line)

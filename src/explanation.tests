@@ -1,5 +1,5 @@
 import ./agency { Waiting }
-import ./samples { ann, ann_married, bob, cy, figures }
+import ./samples { ann, ann_married, bob, eve, figures }
 import ./submission { Header }
 
 fn sheet(agency: Agency, wanted: Returns) -> Text {
@@ -13,7 +13,7 @@ fn sheet(agency: Agency, wanted: Returns) -> Text {
 test "the sheet gives each payer's totals, and the reason for each record" {
   dee = samples.payee("D4", "200000004", "DEE FOX")
   held: Returns = Map.of_pairs([
-    (cy(), figures(500)),
+    (eve(), figures(500)),
     (ann(), figures(100_000)),
     (bob(), figures(250_000, 10_000)),
     (dee, figures(7)),
@@ -53,7 +53,7 @@ test "the sheet gives each payer's totals, and the reason for each record" {
       The client's table              0   0.00      0.00
       Filed in this submission        1   0.00      0.00
 
-      Cancellation: CY O'HARA, TIN 200000003, account C3
+      Cancellation: EVE O'HARA, TIN 200000005, account E5
         This account is no longer in the table.
         Removes 5.00 paid and 0.00 withheld.
 
@@ -66,7 +66,7 @@ test "every rejection is accounted for" {
     (bob(), Rejected { change: :original(figures(200)), reason: "", sent_in: 1 }),
   ])
   wanted: Returns =
-    Map.of_pairs([(ann_married(), figures(100)), (bob(), figures(200)), (cy(), figures(300))])
+    Map.of_pairs([(ann_married(), figures(100)), (bob(), figures(200)), (eve(), figures(300))])
   text = sheet(Agency { rejected, latest: Header { year: 2026, number: 1 } }, wanted)
   expect text.contains("""
       Original: ANN MOSS, TIN 200000001, account A1
@@ -79,7 +79,7 @@ test "every rejection is accounted for" {
         The last notice rejected the original (no reason given).
     """)
   expect text.ends_with("""
-      Original: CY O'HARA, TIN 200000003, account C3
+      Original: EVE O'HARA, TIN 200000005, account E5
         The agency has no return for this account.
         Files 3.00 paid and 0.00 withheld.
 
@@ -114,7 +114,7 @@ test "while records are waiting, the sheet accounts for them and for what's held
       (ann_married(), Rejected { change: :original(figures(1)), reason: "NO MATCH", sent_in: 3 }),
     ]),
     waiting: Map.of_pairs([
-      (cy(), Waiting { change: :original(figures(500)), sent_in: 2 }),
+      (eve(), Waiting { change: :original(figures(500)), sent_in: 2 }),
       (ann(), Waiting { change: :amended(figures(110_000)), sent_in: 3 }),
     ]),
   }
@@ -162,7 +162,7 @@ test "while records are waiting, the sheet accounts for them and for what's held
         Would file 1,200.00 paid and 0.00 withheld.
         Waits for submission 0003.
         The last notice rejected the original (NO MATCH).
-      Cancellation: CY O'HARA, TIN 200000003, account C3, payer 110000002
+      Cancellation: EVE O'HARA, TIN 200000005, account E5, payer 110000002
         Would remove 5.00 paid and 0.00 withheld.
         Waits for submission 0002.
 

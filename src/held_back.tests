@@ -1,4 +1,4 @@
-import ./samples { ann, ann_married, bob, cy, figures, payee }
+import ./samples { ann, ann_married, bob, eve, figures, payee }
 
 fn canceling(identities: [Identity]) -> Changes {
   Map.of(identities, identity => (identity, Change.canceled))
@@ -36,7 +36,7 @@ test "a chain of related records is held back to its end, whatever its order" {
     payee("A6", "300000010", "LEE AND SON"),
   ]
   needed = canceling(each(chain, chain.reversed()) + [bob()])
-  found = find(needed, waiting_in([(cy(), 2), (ann(), 3)]))
+  found = find(needed, waiting_in([(eve(), 2), (ann(), 3)]))
   expect found == Map.of(chain, identity => (identity, Delayed { change: :canceled, waits_for: 3 }))
 }
 

@@ -1,14 +1,13 @@
 // These tests run the real main on a simulated machine.
 import server/scenarios { CommandResult, check_all_or_nothing, check_concurrent, run_command }
 import server/scenarios { read_file, write_file }
-import ./samples { notice_for, table_of }
+import ./samples { ann_row, bob_row, cy_row, dee_row, eve_row, notice_for, table_of }
 import ./end_to_end/agency_model { Rejection, Sent, accepting, hold_back, needed_records }
 import ./end_to_end/columns { amounts_of, identity_of, is_record, paid_in, payer_of, totals_in }
 import ./end_to_end/columns { withheld_in }
 import ./end_to_end/sheet_model { Facts }
 
-const ann_row = "2026,110000001,A1,200000001,Ann Lee,1000.00,0"
-const bob_row = "2026,110000001,B2,200000002,Bob Ray,2500.00,100.00"
+const agreed = "Nothing to file: the agency holds the table's figures.\n"
 
 fn with_tool(scene: fn()) {
   rows = table_of([ann_row, bob_row])
@@ -26,6 +25,17 @@ fn answer_to(number: Str, rejected: Str? = none) -> Text {
 
 fn answer(number: Str, rejected: Str? = none) {
   write_file("acme/{number}/notice.txt", answer_to(number, rejected))
+}
+
+// A notice for the first submission with just one verdict, on the named payee. That's "A", or "R"
+// and a reason. Its last line has no line end.
+fn partial_answer(name: Str, verdict: Str) -> Text {
+  record = contents("acme/0001/submission.txt").lines().filter(line => line.contains(name)).join("")
+  "N20260001\n{verdict[..1]}{record}{verdict[1..]}"
+}
+
+fn answer_part(file: Str, name: Str, verdict: Str) {
+  write_file("acme/0001/{file}", "{partial_answer(name, verdict)}\n")
 }
 
 fn refile() -> CommandResult { run_command("acme table.csv") }
@@ -78,8 +88,7 @@ test "a season of filing, rejection and correction ends in agreement" with scena
       == "Wrote acme/0003: 1 original, 1 amended, 1 canceled; 0 unchanged and left out\n"
     answer("0003")
 
-    expect refile()
-      == CommandResult { stdout: "Nothing to file: the agency holds the table's figures.\n" }
+    expect refile() == CommandResult { stdout: agreed }
     expect read_file("acme/0004/submission.txt") is none
   })
 }
@@ -118,12 +127,6 @@ test "without --file-ahead, nothing more is filed until the notice arrives" with
     )
     expect read_file("acme/0003/submission.txt") is none
   })
-}
-
-// Saves a notice for the first submission, with one verdict, such as "A", on the named payee.
-fn answer_part(file: Str, name: Str, verdict: Str) {
-  lines = contents("acme/0001/submission.txt").lines().filter(line => line.contains(name)).join("")
-  write_file("acme/0001/{file}", "N20260001\n{verdict[..1]}{lines}{verdict[1..]}\n")
 }
 
 test "a submission may be answered in parts, which may repeat a verdict" with scenarios {
@@ -387,8 +390,6 @@ test "damaged values that were filed earlier are corrected by a mended table" wi
   })
 }
 
-const cy_row = "2026,110000002,C3,200000003,Cy Day,700,"
-
 // Has the agency accept Ann, two returns of a second payer and one of a third. Then leaves only Ann
 // in the table.
 fn with_two_payers_left_out(scene: fn()) {
@@ -396,7 +397,7 @@ fn with_two_payers_left_out(scene: fn()) {
     others: List<Text> = [
       "2026,110000003,D4,200000004,Dee Fox,975,",
       "2026,110000002,B2,200000002,Bob Ray,800,80",
-      cy_row,
+      eve_row,
     ]
     write_file("table.csv", table_of(others + [ann_row]))
     expect file_first().exit_code == 0
@@ -455,7 +456,7 @@ test "a payer has to be named again if a cancellation is rejected" with scenario
 
 test "leaving out only some of a payer's rows needs no option" with scenarios {
   with_two_payers_left_out(() => {
-    write_file("table.csv", table_of([ann_row, cy_row]))
+    write_file("table.csv", table_of([ann_row, eve_row]))
     expect run_command("--drop-payer 110000003 acme table.csv").stdout.contains("2 canceled")
   })
 }
@@ -495,9 +496,6 @@ test "a bad table, a bad history or another year is reported instead of the paye
   })
 }
 
-const dunn_row = "2026,110000001,C3,200000003,Cy Dunn,800.00,0"
-const dee_row = "2026,110000001,D4,200000004,Dee Fox,975.00,0"
-
 // Has the agency accept the first rows, and leaves it to answer the submission for the second.
 fn with_waiting(accepted: [Text], sent: [Text], scene: fn()) {
   with_tool(() => {
@@ -513,13 +511,13 @@ fn with_waiting(accepted: [Text], sent: [Text], scene: fn()) {
 // Bob's amendment is waiting. Then his amount changes again, Cy's does too, and Dee is new.
 fn with_bob_waiting(scene: fn()) {
   with_waiting(
-    [ann_row, bob_row, dunn_row],
-    [ann_row, bob_row.replace("2500", "2750"), dunn_row],
+    [ann_row, bob_row, cy_row],
+    [ann_row, bob_row.replace("2500", "2750"), cy_row],
     () => {
       rows: List<Text> = [
         ann_row,
         bob_row.replace("2500", "2900"),
-        dunn_row.replace("800", "850"),
+        cy_row.replace("800", "850"),
         dee_row,
       ]
       write_file("table.csv", table_of(rows))
@@ -548,7 +546,7 @@ test "filing ahead sends what's safe, and the rest follows once the verdicts are
       == "Wrote acme/0004: 1 original, 1 amended, 0 canceled; 2 unchanged and left out\n"
     expect file_ahead().stdout == "Nothing to file yet: 2 waiting, 0 held back.\n"
     answer("0004")
-    expect file_ahead().stdout == "Nothing to file: the agency holds the table's figures.\n"
+    expect file_ahead().stdout == agreed
   })
 }
 
@@ -592,9 +590,9 @@ test "a rejection that comes after a later submission is resent with its reason"
 test "a cancellation and its refiling are held back together" with scenarios {
   second = ann_row.replace("A1", "A5")
   amended = ann_row.replace("1000.00", "1100.00")
-  with_waiting([ann_row, second, bob_row, dunn_row], [amended, second, bob_row, dunn_row], () => {
+  with_waiting([ann_row, second, bob_row, cy_row], [amended, second, bob_row, cy_row], () => {
     company = "2026,110000001,A5,300000009,Lee Design Llc,400.00,0.00"
-    write_file("table.csv", table_of([amended, company, bob_row.replace("2500", "2750"), dunn_row]))
+    write_file("table.csv", table_of([amended, company, bob_row.replace("2500", "2750"), cy_row]))
     expect file_ahead().stdout
       == "Wrote acme/0003: 0 original, 1 amended, 0 canceled; "
         + "1 unchanged and left out; 1 waiting, 2 held back\n"
@@ -603,7 +601,7 @@ test "a cancellation and its refiling are held back together" with scenarios {
 
 test "a rejection is resent while the rest of its submission is waiting" with scenarios {
   with_tool(() => {
-    write_file("table.csv", table_of([ann_row, bob_row, dunn_row]))
+    write_file("table.csv", table_of([ann_row, bob_row, cy_row]))
     expect file_first().exit_code == 0
     answer_part("notice.txt", "ANN", "A")
     answer_part("notice-2.txt", "BOB", "RTIN NOT ON FILE")
@@ -615,7 +613,7 @@ test "a rejection is resent while the rest of its submission is waiting" with sc
 }
 
 test "a payer that's only waiting has to be named, which releases nothing" with scenarios {
-  with_waiting([ann_row], [ann_row, cy_row], () => {
+  with_waiting([ann_row], [ann_row, eve_row], () => {
     write_file("table.csv", table_of([ann_row]))
     expect refused_with("--file-ahead acme table.csv") == left_out("110000002", "1 return")
     expect run_command("--file-ahead --drop-payer 110000002 acme table.csv")
@@ -637,7 +635,7 @@ test "two runs that file ahead at once don't send a record twice" with scenarios
 // Files Ann, Bob and Cy, and downloads their acceptance as ack.txt.
 fn with_download(scene: fn()) {
   with_tool(() => {
-    write_file("table.csv", table_of([ann_row, bob_row, dunn_row]))
+    write_file("table.csv", table_of([ann_row, bob_row, cy_row]))
     expect file_first().exit_code == 0
     write_file("ack.txt", answer_to("0001"))
     scene()
@@ -647,7 +645,7 @@ fn with_download(scene: fn()) {
 // Files Dee too, with 0001 still waiting. Downloads a.txt, which rejects Cy, and b.txt, for Dee.
 fn with_two_downloads(scene: fn()) {
   with_download(() => {
-    write_file("table.csv", table_of([ann_row, bob_row, dunn_row, dee_row]))
+    write_file("table.csv", table_of([ann_row, bob_row, cy_row, dee_row]))
     expect file_ahead().exit_code == 0
     write_file("a.txt", answer_to("0001", rejected: "CY").replace("\n", "\r\n"))
     write_file("b.txt", answer_to("0002"))
@@ -655,12 +653,10 @@ fn with_two_downloads(scene: fn()) {
   })
 }
 
-const agreed = "Nothing to file: the agency holds the table's figures.\n"
-
 test "a given notice is saved and counted, whether or not there's anything to file" with scenarios {
   with_download(() => {
     write_file("ack (3).txt", answer_to("0001"))
-    write_file("table.csv", table_of([ann_row, bob_row.replace("2500.00", "2500.50"), dunn_row]))
+    write_file("table.csv", table_of([ann_row, bob_row.replace("2500.00", "2500.50"), cy_row]))
     expect run_command("--notice 'ack (3).txt' acme table.csv") == CommandResult {
       stdout: "Saved acme/0001/notice.txt\n"
         + "Wrote acme/0002: 0 original, 1 amended, 0 canceled; 2 unchanged and left out\n",
@@ -820,7 +816,7 @@ test "a notice that's given again is only saved once" with scenarios {
 
 test "a repeated run says that its notice is already saved" with scenarios {
   with_download(() => {
-    write_file("table.csv", table_of([ann_row, bob_row, dunn_row, dee_row]))
+    write_file("table.csv", table_of([ann_row, bob_row, cy_row, dee_row]))
     expect run_command("--notice ack.txt acme table.csv").exit_code == 0
     expect refused_with("--notice ack.txt acme table.csv").lines()[1..]
       == ["refile: ack.txt is already saved as acme/0001/notice.txt"]
@@ -830,7 +826,7 @@ test "a repeated run says that its notice is already saved" with scenarios {
 test "a refusal counts the records that a given notice leaves waiting" with scenarios {
   with_tool(() => {
     expect file_first().exit_code == 0
-    write_file("part.txt", answer_to("0001").lines()[..2].join("\n"))
+    write_file("part.txt", partial_answer("ANN", "A"))
     expect refused_with("--notice part.txt acme table.csv").lines() == [
       "refile: submission 0001 of tax year 2026 is waiting, with no verdict yet on 1 of 2 records; "
         + "save its next notice as acme/0001/notice.txt, "
@@ -874,7 +870,7 @@ fn place_copy(file: Str, own: Str, other: Str, placing: Placing) -> Text {
 test "whatever the refusal, it says truly whether each given notice is in place" with scenarios {
   (one, other) = (each(Placing.all), each(Placing.all))
   with_two_downloads(() => {
-    write_file("part.txt", answer_to("0001").lines()[..2].join("\n"))
+    write_file("part.txt", partial_answer("ANN", "A"))
     write_file("bad.txt", "neither a table nor a notice")
     write_file("stray.txt", "N20260007")
     write_file("opposite.txt", answer_to("0001", rejected: "ANN"))
@@ -903,7 +899,7 @@ test "a saved notice is found behind one that isn't text, or can't be read" with
 test "a run that's refused after waiting for another knows what that one saved" with scenarios {
   command = "--notice ack.txt acme table.csv"
   with_download(() => {
-    write_file("table.csv", table_of([ann_row, bob_row, dunn_row, dee_row]))
+    write_file("table.csv", table_of([ann_row, bob_row, cy_row, dee_row]))
     check_concurrent(command, command)
   })
 }
@@ -913,7 +909,7 @@ test "a plain file that's named with digits is ignored" with scenarios {
     write_file("acme/1099", "Ask about the missing forms.\n")
     expect file_first().stderr == ""
     write_file("acme/20260001", answer_to("0001"))
-    write_file("table.csv", table_of([ann_row, bob_row, dunn_row]))
+    write_file("table.csv", table_of([ann_row, bob_row, cy_row]))
     expect run_command("--notice acme/20260001 acme table.csv") == CommandResult {
       stdout: "Saved acme/0001/notice.txt\n"
         + "Wrote acme/0002: 1 original, 0 amended, 0 canceled; 2 unchanged and left out\n",
@@ -946,7 +942,7 @@ test "a run with notices that's cut short is finished by the same command" with 
 test "two runs that give notices at once don't overwrite or contradict each other" with scenarios {
   other = each("ack.txt", "a.txt", "part.txt")
   with_two_downloads(() => {
-    write_file("part.txt", contents("ack.txt").lines()[..2].join("\n"))
+    write_file("part.txt", partial_answer("ANN", "A"))
     check_concurrent(
       "--file-ahead --notice ack.txt acme table.csv",
       "--file-ahead --notice {other} acme table.csv",

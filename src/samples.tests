@@ -1,4 +1,4 @@
-// Short ways for tests to write identities and figures.
+// The payees that tests use, and short ways to write their figures, tables and notices.
 import ./records { Account, Cents, Figures, Identity, Name, Tin }
 
 pub fn payee(account: Account, tin: Tin, name: Name, payer: Tin = "110000001") -> Identity {
@@ -8,7 +8,14 @@ pub fn payee(account: Account, tin: Tin, name: Name, payer: Tin = "110000001") -
 pub fn ann() -> Identity { payee("A1", "200000001", "ANN LEE") }
 pub fn ann_married() -> Identity { payee("A1", "200000001", "ANN MOSS") }
 pub fn bob() -> Identity { payee("B2", "200000002", "BOB RAY") }
-pub fn cy() -> Identity { payee("C3", "200000003", "CY O'HARA", payer: "110000002") }
+pub fn eve() -> Identity { payee("E5", "200000005", "EVE O'HARA", payer: "110000002") }
+
+// Eve is the only one of the second payer.
+pub const ann_row = "2026,110000001,A1,200000001,Ann Lee,1000.00,0"
+pub const bob_row = "2026,110000001,B2,200000002,Bob Ray,2500.00,100.00"
+pub const cy_row = "2026,110000001,C3,200000003,Cy Day,800.00,0"
+pub const dee_row = "2026,110000001,D4,200000004,Dee Fox,975.00,0"
+pub const eve_row = "2026,110000002,E5,200000005,Eve O'Hara,700,"
 
 pub fn figures(paid: Cents, withheld: Cents = 0) -> Figures { Figures { paid, withheld } }
 

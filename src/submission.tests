@@ -1,8 +1,8 @@
-import ./samples { ann, ann_married, bob, cy, figures }
+import ./samples { ann, ann_married, bob, eve, figures }
 
 fn sample() -> Submission {
   changes: Changes = Map.of_pairs([
-    (cy(), Change.original(figures(999_999_999_999, 1))),
+    (eve(), Change.original(figures(999_999_999_999, 1))),
     (bob(), Change.amended(figures(120_050, 30_000))),
     (ann_married(), Change.original(figures(99))),
     (ann(), Change.canceled),
@@ -17,7 +17,7 @@ fn sample_lines() -> List<Text> {
     "O110000001A1                  200000001{"ANN MOSS".pad_end(80)}000000000099000000000000",
     "A110000001B2                  200000002{"BOB RAY".pad_end(80)}000000120050000000030000",
     "T110000001000000000003000000000000000000120149000000000000000000030000",
-    "O110000002C3                  200000003{"CY O'HARA".pad_end(80)}999999999999000000000001",
+    "O110000002E5                  200000005{"EVE O'HARA".pad_end(80)}999999999999000000000001",
     "T110000002000000000001000000000000999999999999000000000000000000000001",
     "Z000000000004",
   ]
@@ -88,7 +88,7 @@ test "a change to any column of a totals or end line is refused" {
 
 test "a payer's records can't be split between two totals" {
   lines = sample_lines()
-  moved = [lines[5].replace("C3", "C4"), lines[6], "Z000000000005"]
+  moved = [lines[5].replace("E5", "E6"), lines[6], "Z000000000005"]
   expect parse((lines[..7] + moved).join("\n")) fails Mistake {
     line: 9,
     message: "this payer has totals already",
