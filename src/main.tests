@@ -1,75 +1,11 @@
 // These tests run the real main on a simulated machine.
 import server/scenarios { CommandResult, check_all_or_nothing, check_concurrent, run_command }
 import server/scenarios { read_file, write_file }
-import ./samples { ann_row, bob_row, cy_row, dee_row, eve_row, notice_for, table_of }
-import ./end_to_end/agency_model { Rejection, Sent, accepting, hold_back, needed_records }
-import ./end_to_end/columns { amounts_of, identity_of, is_record, paid_in, payer_of, totals_in }
-import ./end_to_end/columns { withheld_in }
-import ./end_to_end/sheet_model { Facts }
-
-const agreed = "Nothing to file: the agency holds the table's figures.\n"
-
-fn with_tool(scene: fn()) {
-  rows = table_of([ann_row, bob_row])
-  files: List<(Str, [u8])> = [("table.csv", rows.bytes), ("acme/letters/a.txt", "ignored".bytes)]
-  scenarios.run(main, autostart: false, files: files, scene)
-}
-
-fn contents(path: Str) -> Text { read_file(path) else panic("there's no {path}") }
-
-// The agency's answer to a submission, which rejects the records that contain `rejected`.
-fn answer_to(number: Str, rejected: Str? = none) -> Text {
-  sent = contents("acme/{number}/submission.txt")
-  notice_for(sent, line => rejected is some(text) and line.contains(text))
-}
-
-fn answer(number: Str, rejected: Str? = none) {
-  write_file("acme/{number}/notice.txt", answer_to(number, rejected))
-}
-
-// A notice for the first submission with just one verdict, on the named payee. That's "A", or "R"
-// and a reason. Its last line has no line end.
-fn partial_answer(name: Str, verdict: Str) -> Text {
-  record = contents("acme/0001/submission.txt").lines().filter(line => line.contains(name)).join("")
-  "N20260001\n{verdict[..1]}{record}{verdict[1..]}"
-}
-
-fn answer_part(file: Str, name: Str, verdict: Str) {
-  write_file("acme/0001/{file}", "{partial_answer(name, verdict)}\n")
-}
-
-fn refile() -> CommandResult { run_command("acme table.csv") }
-fn file_ahead() -> CommandResult { run_command("--file-ahead acme table.csv") }
-fn file_first() -> CommandResult { run_command("--first acme table.csv") }
-
-// Files Ann and Bob, has them accepted, and then changes Bob's amount in the table.
-fn with_history(scene: fn()) {
-  with_tool(() => {
-    expect file_first().exit_code == 0
-    answer("0001")
-    write_file("table.csv", table_of([ann_row, bob_row.replace("2500.00", "2500.01")]))
-    scene()
-  })
-}
-
-fn every_file() -> Map<Text, List<u8>> {
-  var files = Map<Text, List<u8>>()
-  scenarios.main_host().edit_disk(disk => files = copy disk.files)
-  files
-}
-
-fn refusal(message: Str) -> CommandResult {
-  CommandResult { exit_code: 1, stderr: "refile: {message}\n" }
-}
-
-// Runs a command that has to be refused and to write nothing, and returns its standard error.
-fn refused_with(arguments: Str) -> Text {
-  before = every_file()
-  outcome = run_command(arguments)
-  expect outcome.exit_code == 1 and outcome.stdout == ""
-  expect every_file() == before
-  outcome.stderr
-}
+import ./samples { ann_row, bob_row, cy_row, dee_row, eve_row, table_of }
+import ./end_to_end/columns { original }
+import ./end_to_end/helpers { agreed, answer, answer_part, answer_to, contents, every_file }
+import ./end_to_end/helpers { file_ahead, file_first, left_out, partial_answer, refile, refusal }
+import ./end_to_end/helpers { refused_with, with_history, with_tool }
 
 test "a season of filing, rejection and correction ends in agreement" with scenarios {
   with_tool(() => {
@@ -358,11 +294,6 @@ test "cells that only look damaged are filed" with scenarios {
   })
 }
 
-// Writes a record by FORMAT.md's columns, whatever its values are.
-fn original(account: Str, tin: Str, name: Str, paid: Int, withheld: Int) -> Text {
-  "O110000001{account.pad_end(20)}{tin}{name.pad_end(80)}{paid.zero_pad(12)}{withheld.zero_pad(12)}"
-}
-
 test "damaged values that were filed earlier are corrected by a mended table" with scenarios {
   (account, name) = each(("1.23457E+11", "#N/A"), ("#REF!", "ANN LEE"), ("?A1", "NGUY?N"))
   with_tool(() => {
@@ -405,10 +336,6 @@ fn with_two_payers_left_out(scene: fn()) {
     write_file("table.csv", table_of([ann_row]))
     scene()
   })
-}
-
-fn left_out(payer: Str, returns: Str) -> Text {
-  "refile: the table leaves out payer {payer}; to cancel its {returns}, add --drop-payer {payer}\n"
 }
 
 fn still_has_rows(payer: Str) -> Text {
@@ -989,268 +916,4 @@ test "two runs that both start a folder don't both file" with scenarios {
     write_file("other.csv", table_of([ann_row]))
     check_concurrent("--first new table.csv", "--first new other.csv")
   })
-}
-
-// A model of a season. Its agency reads submissions by FORMAT.md's columns, and calls none of the
-// program's code. There are few values of each kind, so that edits often meet earlier ones.
-type Pick = Int where 0 <= it <= 1
-type Amount = Int where 0 <= it <= 2
-type TinPick = Int where 0 <= it <= 3
-data Slot { payer: Pick, account: Pick }
-data Row { tin: TinPick, name: Pick, paid: Amount, withheld: Amount }
-
-// The client sets or removes some rows. Then the agency rejects the records whose bits are set.
-data Round { edits: List<(Slot, Row?)>, rejected: u8 }
-type Season = List<Round> where it.size <= 6
-
-const model_dollars: List<Text> = ["0", "0.01", "9999999999.99"]
-const model_cents: List<Text> = ["000000000000", "000000000001", "999999999999"]
-
-fn model_table(rows: Map<Slot, Row>) -> Text {
-  table_of(rows.map((slot, row) => {
-    "2026,11000000{slot.payer},a{slot.account},20000000{row.tin},Payee {row.name},"
-      + "{model_dollars[row.paid]},{model_dollars[row.withheld]}"
-  }))
-}
-
-// Maps the identity columns of each row's record to its amount columns.
-fn model_returns(rows: Map<Slot, Row>) -> Map<Text, Text> {
-  Map.of_pairs(rows.map((slot, row) => {
-    identity = "11000000{slot.payer}A{slot.account}".pad_end(29)
-      + "20000000{row.tin}PAYEE {row.name}".pad_end(89)
-    (identity, model_cents[row.paid] + model_cents[row.withheld])
-  }))
-}
-
-fn expect_totals(sent: Str) {
-  for payer in ["110000000", "110000001"] {
-    own = sent.lines()
-      .filter(line => is_record(line) and payer_of(identity_of(line)) == payer)
-      .map(record => amounts_of(record))
-    stated = sent.lines().filter(line => line.starts_with("T{payer}"))
-    expect stated.size == min(own.size, 1)
-    for line in stated {
-      expect totals_in(line) == (own.size, own.sum(paid_in), own.sum(withheld_in))
-    }
-  }
-}
-
-// Rows with more withheld than paid are refused. The client then swaps those two amounts.
-fn mend_overwithheld(edit rows: Map<Slot, Row>, command: Str) {
-  write_file("table.csv", model_table(rows))
-  var expected = ""
-  for at, slot in rows.keys() {
-    edit row = rows[slot]
-    if row.withheld <= row.paid { continue }
-    expected.add("refile: table.csv:{at + 2}: withheld should be no more than was paid, ")
-    expected.add("not \"{model_dollars[row.withheld]}\"\n")
-    swap(edit row.paid, edit row.withheld)
-  }
-
-  if not expected.is_empty() { expect refused_with(command) == expected }
-}
-
-// The command is refused until it names each payer that's left out. Returns the one that does.
-fn name_left_out_payers(
-  held: Map<Text, Text>,
-  wanted: Map<Text, Text>,
-  command: Str,
-  unsaved: Str,
-) -> Text {
-  var expected = "", options = ""
-  for payer in ["110000000", "110000001"] {
-    count = held.count((identity, _) => identity.starts_with(payer))
-    if count == 0 or wanted.any((identity, _) => identity.starts_with(payer)) { continue }
-    expected.add(left_out(payer, if count == 1 { "1 return" } else { "{count} returns" }))
-    options.add("--drop-payer {payer} ")
-  }
-
-  if not expected.is_empty() { expect refused_with(command) == expected + unsaved }
-  options + command
-}
-
-type Model {
-  rows: Map<Slot, Row> = Map(),
-  held: Map<Text, Text> = Map(),
-  filed: Int = 0,
-  waiting: List<Sent> = [],
-  rejected: List<Rejection> = [],
-  saved: Map<Text, Text> = Map(),      // the files that must never change
-  uses_option: Bool = false,           // notices are given by --notice, and not put in place
-  downloads: Map<Text, Text> = Map(),  // the next run's notices, and where each belongs
-}
-
-// Runs the command on the table as it stands, and checks all that it writes and prints.
-fn Model.refile(edit self, is_ahead: Bool) {
-  plain = if @filed == 0 { "--first acme table.csv" } else { "acme table.csv" }
-  mend_overwithheld(edit @rows, plain)
-  downloads = replace(edit @downloads, Map())
-  given = downloads.map((file, _) => "--notice {file} ").join("") + plain
-  saved = downloads.map((_, path) => "Saved {path}\n").join("")
-  unsaved = downloads.map((file, _) => "refile: {file} wasn't saved\n").join("")
-  wanted = model_returns(@rows)
-  write_file("table.csv", model_table(@rows))
-  if @waiting.first() is some(earliest) {
-    expect refused_with(given) == @waiting_refusal(earliest.number) + unsaved
-  }
-
-  expected = accepting(@held, @waiting.map(sent => copy sent.record))
-  needed = needed_records(expected, wanted)
-  held_back = hold_back(needed, @waiting)
-  sent = needed.filter(record => not held_back.has(record))
-  expect accepting(accepting(expected, sent), held_back) == wanted
-
-  number = @filed + 1
-  facts = Facts {
-    number,
-    held: @held,
-    wanted,
-    sent,
-    rejected: @rejected,
-    waiting: @waiting,
-    held_back,
-  }
-
-  allowed = if is_ahead { "--file-ahead {given}" } else { given }
-  command = name_left_out_payers(expected, wanted, allowed, unsaved)
-  outcome = run_command(command)
-  place = "acme/{number.zero_pad(4)}"
-  if sent.is_empty() {
-    expect outcome == CommandResult { stdout: "{saved}{facts.nothing_to_file()}\n" }
-    expect read_file("{place}/submission.txt") is none
-    facts.expect_empty_preview(run_command("--dry-run {command}").stdout)
-    return
-  }
-
-  expect outcome == CommandResult { stdout: "{saved}Wrote {place}: {facts.summary()}\n" }
-  text = contents("{place}/submission.txt")
-  expect text.lines().filter(is_record).map(record => copy record) == sent
-  expect_totals(text)
-  facts.expect_sheet(contents("{place}/explanation.txt"))
-  for name in ["submission.txt", "explanation.txt"] {
-    @saved["{place}/{name}"] = contents("{place}/{name}")
-  }
-
-  @filed = number
-  for record in sent {
-    identity = identity_of(record)
-    expect @held.get(identity) != wanted.get(identity)
-    expect @waiting.all(earlier => identity_of(earlier.record) != identity)
-    @rejected.retain(earlier => identity_of(earlier.record) != identity)
-    @waiting.push(Sent { record, number })
-  }
-}
-
-fn Model.waiting_refusal(self, number: Int) -> Text {
-  place = "acme/{number.zero_pad(4)}"
-  count = @waiting.count(sent => sent.number == number)
-  total = contents("{place}/submission.txt").lines().count(is_record)
-  stored = every_file().count((path, _) => path.starts_with("{place}/notice"))
-  free_name = if stored == 0 { "notice.txt" } else { "notice-{stored + 1}.txt" }
-  "refile: submission {number.zero_pad(4)} of tax year 2026 is waiting, "
-    + "with no verdict yet on {count} of {total} records; "
-    + "save its next notice as {place}/{free_name}, or add --file-ahead to file what's safe now\n"
-}
-
-fn has_bit(bits: u8, at: Size) -> Bool { ((bits >> (at % 8)) & 1) == 1 }
-
-// The agency answers the waiting records, apart from those whose bits are set in `late`.
-fn Model.answer(edit self, rejected: u8, late: u8) {
-  var notices = Map<Int, Text>()
-  for at, sent in replace(edit @waiting, []) {
-    if has_bit(late, at) {
-      @waiting.push(sent)
-      continue
-    }
-
-    edit notice = notices.get_or_insert(sent.number, "N2026{sent.number.zero_pad(4)}\n")
-    if has_bit(rejected, at) {
-      reason = if at % 3 == 2 { "" } else { "REASON {sent.number}-{at}" }
-      @rejected.push(Rejection { record: sent.record, reason, number: sent.number })
-      notice.add("R{sent.record}{reason}\n")
-    } else {
-      @held = accepting(@held, [sent.record])
-      notice.add("A{sent.record}\n")
-    }
-  }
-
-  for number, notice in notices {
-    start = "acme/{number.zero_pad(4)}/notice"
-    earlier = @saved.count((path, _) => path.starts_with(start))
-    path = if earlier == 0 { "{start}.txt" } else { "{start}-{earlier + 1}.txt" }
-    @saved[path] = notice
-    file = if @uses_option { "ack-{@saved.size}" } else { path }
-    if @uses_option { @downloads[file] = path }
-    write_file(file, notice)
-    @saved[file] = notice
-  }
-}
-
-// `late` has the verdicts that the agency puts off in each round. With none, it's never filed
-// ahead.
-fn play(season: [Round], late: [u8] = [], uses_option: Bool = false) {
-  var model = Model { uses_option }
-  for at, round in season {
-    for (slot, edited) in round.edits {
-      if edited is some(row) { model.rows[slot] = row } else { _ = model.rows.swap_remove(slot) }
-    }
-
-    model.refile(is_ahead: not late.is_empty())
-    model.answer(round.rejected, late.get(at) else 0)
-  }
-
-  // Once every verdict is in, one more submission is enough.
-  model.answer(season.last()?.rejected else 0, late: 0)
-  model.refile(is_ahead: false)
-  model.answer(rejected: 0, late: 0)
-  expect model.held == model_returns(model.rows)
-  if uses_option { model.refile(is_ahead: false) }  // This puts the last notice away.
-  for path, text in model.saved { expect contents(path) == text }
-}
-
-test "every submission of a season agrees with a model of the agency" (season: Season)
-    with scenarios {
-  with_tool(() => play(season))
-}
-
-test "a season of filing ahead agrees with the model, whenever the verdicts come" (
-  season: Season,
-  late: [u8; 6],
-) with scenarios {
-  with_tool(() => play(season, late))
-}
-
-fn folder_after(season: [Round], late: [u8], uses_option: Bool) -> Map<Text, List<u8>> {
-  var files = Map<Text, List<u8>>()
-  with_tool(() => {
-    play(season, late, uses_option)
-    files = every_file().filter((path, _) => path.starts_with("acme/"))
-  })
-
-  files
-}
-
-test "a season with --notice leaves the very same folder as one by hand" (
-  season: Season,
-  late: [u8; 6],
-) with scenarios {
-  expect folder_after(season, late, uses_option: true)
-    == folder_after(season, late, uses_option: false)
-}
-
-// Generated seasons seldom take one account through all of these.
-test "a season with every kind of reason agrees with the model" with scenarios {
-  with_tool(() => play([
-    one_edit(Row { tin: 0, name: 0, paid: 1, withheld: 1 }, rejected: 1),
-    one_edit(Row { tin: 0, name: 0, paid: 2, withheld: 1 }, rejected: 1),  // sent again
-    one_edit(Row { tin: 1, name: 0, paid: 2, withheld: 0 }, rejected: 0),  // sent in its place
-    one_edit(Row { tin: 1, name: 0, paid: 1, withheld: 1 }, rejected: 1),  // amended
-    one_edit(Row { tin: 1, name: 1, paid: 1, withheld: 1 }, rejected: 1),  // both are now held
-    one_edit(Row { tin: 0, name: 1, paid: 0, withheld: 0 }, rejected: 5),  // a third identity
-    one_edit(none, rejected: 0),
-  ]))
-}
-
-fn one_edit(row: Row?, rejected: u8) -> Round {
-  Round { edits: [(Slot { payer: 0, account: 0 }, row)], rejected }
 }

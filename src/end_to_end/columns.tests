@@ -1,4 +1,4 @@
-// Cuts a submission's lines by FORMAT.md's columns, for the models. It calls none of the program's
+// Reads and writes a submission's lines by FORMAT.md's columns. It calls none of the program's
 // code.
 
 pub fn is_record(line: Str) -> Bool { line[0] is 'O' | 'A' | 'C' }
@@ -22,3 +22,8 @@ pub fn totals_in(line: Str) -> (Int, Int, Int) {
 }
 
 fn number_in(digits: Str) -> Int { digits.to_int() else panic("{digits} isn't a number") }
+
+// Writes a record of the first payer, whatever its values are.
+pub fn original(account: Str, tin: Str, name: Str, paid: Int, withheld: Int) -> Text {
+  "O110000001{account.pad_end(20)}{tin}{name.pad_end(80)}{paid.zero_pad(12)}{withheld.zero_pad(12)}"
+}
