@@ -1,7 +1,7 @@
 // What the end-to-end tests share. They run the real main on a simulated machine.
 import server/scenarios { CommandResult, read_file, run_command, write_file }
 import ../main
-import ../samples { ann_row, bob_row, notice_for, table_of }
+import ../samples { ann_row, bob_row, cy_row, notice_for, table_of }
 
 // Starts a machine whose table.csv has Ann and Bob, and whose folder acme has no submissions.
 pub fn with_tool(scene: fn()) {
@@ -16,6 +16,16 @@ pub fn with_history(scene: fn()) {
     expect file_first().exit_code == 0
     answer("0001")
     write_file("table.csv", table_of([ann_row, bob_row.replace("2500.00", "2500.01")]))
+    scene()
+  })
+}
+
+// Files Ann, Bob and Cy, and downloads their acceptance as ack.txt.
+pub fn with_download(scene: fn()) {
+  with_tool(() => {
+    write_file("table.csv", table_of([ann_row, bob_row, cy_row]))
+    expect file_first().exit_code == 0
+    write_file("ack.txt", answer_to("0001"))
     scene()
   })
 }
