@@ -3,7 +3,7 @@ import server/scenarios { CommandResult, check_all_or_nothing, check_concurrent,
 import server/scenarios { write_file }
 import ../samples { ann_row, bob_row, cy_row, dee_row, eve_row, table_of }
 import ./helpers { agreed, answer, answer_part, contents, every_file, file_ahead, file_first }
-import ./helpers { left_out, refile, refused_with, with_tool }
+import ./helpers { left_out, previewed, refile, refused_with, with_tool }
 
 // Has the agency accept the first rows, and leaves it to answer the submission for the second.
 fn with_waiting(accepted: [Text], sent: [Text], scene: fn()) {
@@ -75,6 +75,41 @@ test "a dry run lists what's waiting and held back, even with nothing to file ye
         Amendment: BOB RAY, TIN 200000002, account B2, payer 110000001
           Would file 2,900.00 paid and 100.00 withheld.
           Waits for submission 0002.
+
+      """
+  })
+}
+
+test "a dry run's sheet accounts for what's sent, waiting and held back" with scenarios {
+  with_tool(() => {
+    expect file_first().exit_code == 0
+    answer_part("notice.txt", "ANN", "A")
+    raised = bob_row.replace("2500.00,100.00", "2750,110")
+    write_file("table.csv", table_of([ann_row, raised, cy_row.replace("800", "700")]))
+    expect previewed("--file-ahead acme table.csv") == """
+      Explanation of submission 0002 of tax year 2026
+      1 original, 0 amended, 0 canceled; 1 unchanged and left out; 1 waiting, 1 held back
+
+      Payer 110000001
+                                  Records      Paid  Withheld
+        The agency holds                1  1,000.00      0.00
+        Waiting                         1  2,500.00    100.00
+        Net change                      1    700.00      0.00
+        Held back                       0    250.00     10.00
+        The client's table              3  4,450.00    110.00
+        Filed in this submission        1    700.00      0.00
+
+        Original: CY DAY, TIN 200000003, account C3
+          The agency has no return for this account.
+          Files 700.00 paid and 0.00 withheld.
+
+      Waiting for the agency's verdicts
+        Submission 0001: 1 record
+
+      Held back
+        Amendment: BOB RAY, TIN 200000002, account B2, payer 110000001
+          Would file 2,750.00 paid and 110.00 withheld.
+          Waits for submission 0001.
 
       """
   })

@@ -43,6 +43,15 @@ pub fn refused_with(arguments: Str) -> Text {
   outcome.stderr
 }
 
+// Makes a dry run that has to succeed and to write nothing, and returns what it prints.
+pub fn previewed(arguments: Str) -> Text {
+  before = every_file()
+  outcome = run_command("--dry-run {arguments}")
+  expect outcome.exit_code == 0 and outcome.stderr == ""
+  expect every_file() == before
+  outcome.stdout
+}
+
 pub fn contents(path: Str) -> Text { read_file(path) else panic("there's no {path}") }
 
 pub fn every_file() -> Map<Text, List<u8>> {

@@ -199,3 +199,14 @@ test "a plain file with the next submission's name stops the run, and is named" 
     expect every_file() == before
   })
 }
+
+test "a plain file with the next submission's name stops a run with nothing to file"
+    with scenarios {
+  with_tool(() => {
+    expect file_first().exit_code == 0
+    answer("0001")
+    write_file("acme/0002", "My own notes.\n")
+    expect run_command("--dry-run acme table.csv")
+      == CommandResult { exit_code: 2, stderr: "refile: acme/0002: it isn't a folder\n" }
+  })
+}

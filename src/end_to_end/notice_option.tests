@@ -153,6 +153,16 @@ test "a notice that doesn't fit is named, and not even a good one is saved" with
   })
 }
 
+test "a given notice that fills a gap is the one that's blamed for a contradiction" with scenarios {
+  with_tool(() => {
+    expect file_first().exit_code == 0
+    write_file("acme/0001/notice-2.txt", answer_to("0001"))
+    write_file("ack.txt", partial_answer("BOB", "RBAD TIN"))
+    expect refused_with("--notice ack.txt acme table.csv")
+      .starts_with("refile: ack.txt: an earlier notice has the opposite verdict on BOB RAY")
+  })
+}
+
 test "a folder with no submissions takes no notice, and isn't made for one" with scenarios {
   mode = each("", "--dry-run")
   (option, folder) = each(("--first", "new"), ("--first", "acme/letters"), ("", "acme/letters"))
@@ -187,6 +197,14 @@ test "a run that's refused for its table saves no notice" with scenarios {
   })
 }
 
+test "a bad table is reported instead of a notice that can't be read" with scenarios {
+  with_download(() => {
+    write_file("table.csv", table_of([ann_row, bob_row.replace("2500.00", "-2500")]))
+    expect refused_with("--notice missing.txt acme table.csv")
+      .starts_with("refile: table.csv:3: paid")
+  })
+}
+
 test "a notice that leaves records waiting is only saved with --file-ahead" with scenarios {
   with_two_downloads(() => {
     expect refused_with("--notice b.txt acme table.csv")
@@ -207,6 +225,21 @@ test "a notice that's given again is only saved once" with scenarios {
     expect not before.has("acme/0001/notice-2.txt")
     expect run_command("--notice {again} acme table.csv") == CommandResult { stdout: agreed }
     expect every_file() == before
+  })
+}
+
+test "of a stored notice and a new one that's given twice, just the new one is saved"
+    with scenarios {
+  with_tool(() => {
+    expect file_first().exit_code == 0
+    answer_part("notice.txt", "ANN", "A")
+    write_file("a.txt", contents("acme/0001/notice.txt"))
+    write_file("b.txt", partial_answer("BOB", "A"))
+    var expected = every_file()
+    expected["acme/0001/notice-2.txt"] = expected["b.txt"]
+    expect run_command("--notice a.txt --notice b.txt --notice b.txt acme table.csv")
+      == CommandResult { stdout: "Saved acme/0001/notice-2.txt\n{agreed}" }
+    expect every_file() == expected
   })
 }
 
@@ -258,6 +291,15 @@ test "a saved notice is found behind one that isn't text, or can't be read" with
     write_file("table.csv", "")
     expect refused_with("--notice ack.txt acme table.csv")
       .ends_with("refile: ack.txt is already saved as acme/0001/notice-2.txt\n")
+  })
+}
+
+test "a stored notice that can't be compared stops the run, before any replay" with scenarios {
+  with_two_downloads(() => {
+    write_file("acme/0001/submission.txt", "")
+    write_file("acme/0002/notice.txt", concat(["N", [0xff]]))
+    outcome = run_command("--notice b.txt acme table.csv")
+    expect outcome.exit_code == 2 and outcome.stderr.starts_with("refile: acme/0002/notice.txt: ")
   })
 }
 
