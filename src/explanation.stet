@@ -4,7 +4,7 @@ import ./agency { Agency, Rejected }
 import ./corrections
 import ./held_back { HeldBack }
 import ./records { Account, Change, Changes, Figures, Identity, Record, Returns, Tin }
-import ./submission { Submission }
+import ./submission { Submission, number_text }
 import ./totals { Entry, Totals }
 
 type AccountKey = (Tin, Account)
@@ -208,7 +208,7 @@ pub fn outstanding(agency: Agency, delayed: HeldBack) -> Text {
   var text = ""
   if not counts.is_empty() { text.add("\nWaiting for the agency's verdicts\n") }
   for number in counts.keys().sorted() {
-    text.add("  Submission {number.zero_pad(4)}: {counts[number].with_noun("record")}\n")
+    text.add("  Submission {number_text(number)}: {counts[number].with_noun("record")}\n")
   }
 
   if not delayed.is_empty() { text.add("\nHeld back\n") }
@@ -231,7 +231,7 @@ fn explain_held_back(agency: Agency, record: Record, waits_for: Int) -> Text {
   }
 
   var text = "  {kind(record.change)}: {payee(identity)}, payer {identity.payer}\n"
-  text.add("    Would {effect}.\n    Waits for submission {waits_for.zero_pad(4)}.\n")
+  text.add("    Would {effect}.\n    Waits for submission {number_text(waits_for)}.\n")
   if agency.rejected.get(identity) is some(rejected) {
     text.add("    {rejection(agency, rejected)}\n")
   }
@@ -247,7 +247,7 @@ fn rejection(agency: Agency, rejected: Rejected) -> Text {
   notice = if is_recent(agency, rejected) {
     "last notice"
   } else {
-    "notice for submission {rejected.sent_in.zero_pad(4)}"
+    "notice for submission {number_text(rejected.sent_in)}"
   }
 
   reason = if rejected.reason.is_empty() { "no reason given" } else { rejected.reason }

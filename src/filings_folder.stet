@@ -9,7 +9,7 @@ import ./corrections { Conflict }
 import ./filing { Filing }
 import ./notice { Verdicts }
 import ./records { Mistake }
-import ./submission { Header, Number }
+import ./submission { Header, Number, number_text }
 
 // The files don't show for sure what the agency holds.
 pub data BadHistory { message: Text }
@@ -18,7 +18,7 @@ const submission_file = "submission.txt"
 const explanation_file = "explanation.txt"
 const notice_file = "notice.txt"
 
-pub fn place_of(folder: Path, number: Int) -> Path { "{folder}/{number.zero_pad(4)}" }
+pub fn place_of(folder: Path, number: Int) -> Path { "{folder}/{number_text(number)}" }
 
 fn file_in(place: Path, name: Str) -> Path { "{place}/{name}" }
 fn file_of(folder: Path, number: Int, name: Str) -> Path { file_in(place_of(folder, number), name) }
@@ -153,7 +153,7 @@ pub fn load(folder: Path, is_first: Bool, take given: List<Given> = []) -> Histo
 
     invariant every i in 0..index { numbered[i] == zero_padded(i + 1, 4) }
 
-    expected = (index + 1).zero_pad(4)
+    expected = number_text(index + 1)
     if name != expected {
       fail BadHistory { message: "{folder}: expected submission {expected} next, but found {name}" }
     }
@@ -182,7 +182,7 @@ fn submission_names(folder: Path) -> List<Text> {
     path = file_in(folder, name)
     if kind_of(path) is not :file {
       numbered.push(name)
-    } else if name == (numbered.size + 1).zero_pad(4) {
+    } else if name == number_text(numbered.size + 1) {
       fail io.error(path, :not_folder)
     }
   }
@@ -212,7 +212,7 @@ pub fn refuse_strays(folder: Path, numbered: [Text], given: [Given]) {
   claim succeeds == every one in given { numbered.has(zero_padded(one.header.number, 4)) }
 
   for one in given {
-    if not numbered.has(one.header.number.zero_pad(4)) {
+    if not numbered.has(number_text(one.header.number)) {
       fail BadHistory {
         message: "{one.file}: this notice is for {one.header}, which {folder} doesn't have",
       }

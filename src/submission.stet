@@ -13,11 +13,14 @@ const sum_width = 24
 pub type Year = Int where 1000 <= it <= 9999
 pub type Number = Int where 1 <= it <= 9999
 
+// Spells a submission's number as its folder, the sheet and messages do.
+pub fn number_text(number: Int) -> Text { number.zero_pad(4) }
+
 // Says which submission a file is, or answers.
 pub data Header { year: Year, number: Number }
 
 pub Header is Shown {
-  fn text(self) -> Text { "submission {@number.zero_pad(4)} of tax year {@year}" }
+  fn text(self) -> Text { "submission {number_text(@number)} of tax year {@year}" }
 }
 
 pub data Submission { header: Header, changes: Changes }
