@@ -1,7 +1,7 @@
 // The client's current figures, as a CSV file with a row for each payee.
 import csv
 import ./cells { Column }
-import ./records { Account, Cents, Figures, Identity, Mistake, Name, Returns, Tin }
+import ./records { Account, AccountKey, Cents, Figures, Identity, Mistake, Name, Returns, Tin }
 import ./submission { Year }
 
 // Only a table with no rows has no year.
@@ -70,16 +70,14 @@ fn parse_rows(text: Str, edit mistakes: List<Mistake>) -> ClientTable {
     return client
   }
 
-  var account_lines = Map<(Tin, Account), Int>()
+  var account_lines = Map<AccountKey, Int>()
   prove header == header_of(text)
   spec rows = rows_of(text)
   spec var done = 0
   while reader.next() {
     invariant reader.separator_byte() == ',' and not reader.is_exact()
     invariant 0 <= done <= rows.size and csv.table_of(reader.remaining(), ',') == rows[done..]
-    invariant every identity, _ in client.wanted {
-      account_lines.has((identity.payer, identity.account))
-    }
+    invariant every identity, _ in client.wanted { account_lines.has(identity.account_key()) }
 
     invariant client.year is not none or client.wanted.is_empty()
     invariant has_distinct_accounts(client.wanted)
@@ -98,7 +96,7 @@ fn parse_rows(text: Str, edit mistakes: List<Mistake>) -> ClientTable {
 
     prove says(header, rows[done - 1], row.year, row.identity, row.figures)
     year = client.year else row.year
-    account = (row.identity.payer, row.identity.account)
+    account = row.identity.account_key()
     first_line = account_lines.get(account)
     if row.year != year {
       message = "this row is for {row.year}, but the first is for {year}"

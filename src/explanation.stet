@@ -3,15 +3,11 @@ import unicode
 import ./agency { Agency, Rejected }
 import ./corrections
 import ./held_back { HeldBack }
-import ./records { Account, Change, Changes, Figures, Identity, Record, Returns, Tin }
+import ./records { AccountKey, Change, Changes, Figures, Identity, Record, Returns, Tin }
 import ./submission { Submission, number_text }
-import ./totals { Entry, Totals }
+import ./totals { Totals }
 
-type AccountKey = (Tin, Account)
-
-fn account_of(identity: Identity) -> AccountKey { (identity.payer, identity.account) }
-
-// A payee keeps an account when their TIN or name changes, so it links the old and new records.
+// The account is what links the old and new records of a changed identity.
 type Context {
   agency: read Agency,
   wanted: Map<AccountKey, Identity>,
@@ -20,7 +16,7 @@ type Context {
 }
 
 fn by_account(identities: [Identity]) -> Map<AccountKey, Identity> {
-  Map.of(identities, identity => (account_of(identity), identity))
+  Map.of(identities, identity => (identity.account_key(), identity))
 }
 
 pub fn write(agency: Agency, wanted: Returns, next: Submission, delayed: HeldBack) -> Text {
@@ -154,7 +150,7 @@ fn Context.explain(self, record: Record) -> Text {
 }
 
 fn Context.why_original(self, identity: Identity) -> Text {
-  account = account_of(identity)
+  account = identity.account_key()
   if @canceled.get(account) is some(earlier) {
     "Refiled with a changed identity. It was {earlier.name}, TIN {earlier.tin}."
   } else if @agency.rejected.has(identity) {
@@ -167,7 +163,7 @@ fn Context.why_original(self, identity: Identity) -> Text {
 }
 
 fn Context.why_canceled(self, identity: Identity) -> Text {
-  later = @wanted.get(account_of(identity)) else return "This account is no longer in the table."
+  later = @wanted.get(identity.account_key()) else return "This account is no longer in the table."
   "The identity has changed to {later.name}, TIN {later.tin}."
 }
 

@@ -1,6 +1,6 @@
 // Which of the needed records can't be filed until the agency has answered the waiting ones.
 import ./agency { Waiting }
-import ./records { Account, Change, Changes, Identity, Tin }
+import ./records { AccountKey, Change, Changes, Identity, Tin }
 import ./submission { Number }
 
 // `waits_for` is one of the submissions that are in this record's way.
@@ -9,10 +9,10 @@ pub data Delayed { change: Change, waits_for: Number }
 pub type HeldBack = Map<Identity, Delayed>
 
 // Two records are related if they have one of these in common.
-type Link = payee(Tin) | account(Tin, Account)
+type Link = payee(Tin) | account(AccountKey)
 
 fn links_of(identity: Identity) -> [Link; 2] {
-  [:payee(identity.tin), :account(identity.payer, identity.account)]
+  [:payee(identity.tin), :account(identity.account_key())]
 }
 
 // For each link that hasn't been followed yet, the positions of the needed records that have it.
@@ -139,11 +139,11 @@ spec fn starts_with(found: HeldBack, start: HeldBack) -> Bool {
 }
 
 spec fn has_link(identity: Identity, link: Link) -> Bool {
-  link == :payee(identity.tin) or link == :account(identity.payer, identity.account)
+  link == :payee(identity.tin) or link == :account(identity.account_key())
 }
 
 spec fn is_followed(links: Links, identity: Identity) -> Bool {
-  not links.has(:payee(identity.tin)) and not links.has(:account(identity.payer, identity.account))
+  not links.has(:payee(identity.tin)) and not links.has(:account(identity.account_key()))
 }
 
 spec fn has_only_true_links(links: Links, needed: Changes) -> Bool {
@@ -158,7 +158,7 @@ spec fn is_indexed(links: Links, needed: Changes, at: Int) -> Bool {
   identity = needed.key_at(at)
   links.get(:payee(identity.tin)) is some(by_tin)
     and by_tin.has(at)
-    and links.get(:account(identity.payer, identity.account)) is some(by_account)
+    and links.get(:account(identity.account_key())) is some(by_account)
     and by_account.has(at)
 }
 

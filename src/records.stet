@@ -28,6 +28,11 @@ pub Identity is Shown {
   fn text(self) -> Text { "{@name} (TIN {@tin}, account {@account}, payer {@payer})" }
 }
 
+// A payer and one of its accounts. A payee keeps this when their TIN or name changes.
+pub data AccountKey { payer: Tin, account: Account }
+
+pub fn Identity.account_key(self) -> AccountKey { AccountKey { payer: @payer, account: @account } }
+
 pub data Figures { paid: Cents, withheld: Cents }
 
 // What one record of a submission asks the agency to do.
