@@ -19,7 +19,12 @@ fn by_account(identities: [Identity]) -> Map<AccountKey, Identity> {
   Map.of(identities, identity => (identity.account_key(), identity))
 }
 
-pub fn write(agency: Agency, wanted: Returns, next: Submission, delayed: HeldBack) -> Text {
+pub fn write(
+  agency: Agency,
+  wanted: Returns,
+  next: Submission,
+  held_back: Map<Identity, HeldBack>,
+) -> Text {
   context = Context {
     agency,
     wanted: by_account(wanted.keys()),
@@ -38,43 +43,48 @@ pub fn write(agency: Agency, wanted: Returns, next: Submission, delayed: HeldBac
   }
 
   payers = payer_totals(agency, wanted, next.changes)
-  var sheet = "Explanation of {next.header}\n{summary(agency, wanted, next.changes, delayed)}\n"
+  var sheet = "Explanation of {next.header}\n{summary(agency, wanted, next.changes, held_back)}\n"
   for payer in payers.all() {
     sheet.add("\nPayer {payer}\n")
     sheet.add(payers.table_for(payer, is_waiting: not agency.waiting.is_empty()))
     if reasons.get(payer) is some(text) { sheet.add(text) }
   }
 
-  sheet + not_resent(agency, next.changes, delayed) + outstanding(agency, delayed)
+  sheet + not_resent(agency, next.changes, held_back) + outstanding(agency, held_back)
 }
 
-pub fn summary(agency: Agency, wanted: Returns, changes: Changes, delayed: HeldBack) -> Text {
+pub fn summary(
+  agency: Agency,
+  wanted: Returns,
+  changes: Changes,
+  held_back: Map<Identity, HeldBack>,
+) -> Text {
   originals = changes.count((_, change) => change is :original(_))
   amended = changes.count((_, change) => change is :amended(_))
   canceled = changes.count((_, change) => change is :canceled)
   unchanged = wanted.count(
     (identity, _) => not (changes.has(identity)
       or agency.waiting.has(identity)
-      or delayed.has(identity))
+      or held_back.has(identity))
   )
   filed = "{originals} original, {amended} amended, {canceled} canceled; "
     + "{unchanged} unchanged and left out"
-  if agency.waiting.is_empty() { filed } else { "{filed}; {outstanding_counts(agency, delayed)}" }
+  if agency.waiting.is_empty() { filed } else { "{filed}; {outstanding_counts(agency, held_back)}" }
 }
 
 // What's said in place of a summary if there's no submission.
-pub fn nothing_to_file(agency: Agency, delayed: HeldBack) -> Text {
+pub fn nothing_to_file(agency: Agency, held_back: Map<Identity, HeldBack>) -> Text {
   claim agency.waiting.is_empty() or result.starts_with("Nothing to file yet")
 
   if agency.waiting.is_empty() {
     return "Nothing to file: the agency holds the table's figures."
   }
 
-  "Nothing to file yet: {outstanding_counts(agency, delayed)}."
+  "Nothing to file yet: {outstanding_counts(agency, held_back)}."
 }
 
-fn outstanding_counts(agency: Agency, delayed: HeldBack) -> Text {
-  "{agency.waiting.size} waiting, {delayed.size} held back"
+fn outstanding_counts(agency: Agency, held_back: Map<Identity, HeldBack>) -> Text {
+  "{agency.waiting.size} waiting, {held_back.size} held back"
 }
 
 // Each payer's totals at each stage from what the agency holds to the client's table.
@@ -184,10 +194,10 @@ fn movement(before: Int, after: Int) -> Text {
 
 // Accounts for the last submission's rejections that this one doesn't answer. Older ones aren't
 // listed, as they'd then be on every sheet.
-fn not_resent(agency: Agency, changes: Changes, delayed: HeldBack) -> Text {
+fn not_resent(agency: Agency, changes: Changes, held_back: Map<Identity, HeldBack>) -> Text {
   var text = ""
   for identity, rejected in agency.rejected {
-    if is_recent(agency, rejected) and not changes.has(identity) and not delayed.has(identity) {
+    if is_recent(agency, rejected) and not changes.has(identity) and not held_back.has(identity) {
       text.add("  {identity}\n    {rejection(agency, rejected)}\n")
     }
   }
@@ -197,7 +207,7 @@ fn not_resent(agency: Agency, changes: Changes, delayed: HeldBack) -> Text {
 }
 
 // Lists the submissions that have waiting records, and then the records that are held back.
-pub fn outstanding(agency: Agency, delayed: HeldBack) -> Text {
+pub fn outstanding(agency: Agency, held_back: Map<Identity, HeldBack>) -> Text {
   var counts = Map<Int, Int>()
   for _, waiting in agency.waiting { counts.increment(waiting.sent_in) }
 
@@ -207,10 +217,10 @@ pub fn outstanding(agency: Agency, delayed: HeldBack) -> Text {
     text.add("  Submission {number_text(number)}: {counts[number].with_noun("record")}\n")
   }
 
-  if not delayed.is_empty() { text.add("\nHeld back\n") }
-  changes = Map.of_pairs(delayed.map((identity, record) => (identity, record.change)))
+  if not held_back.is_empty() { text.add("\nHeld back\n") }
+  changes = Map.of_pairs(held_back.map((identity, record) => (identity, record.change)))
   for record in records.in_filing_order(changes) {
-    text.add(explain_held_back(agency, record, delayed[record.identity].waits_for))
+    text.add(explain_held_back(agency, record, held_back[record.identity].waits_for))
   }
 
   text

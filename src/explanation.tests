@@ -4,10 +4,10 @@ import ./submission { Header }
 
 fn sheet(agency: Agency, wanted: Returns) -> Text {
   needed = corrections.plan(agency.expected(), wanted)
-  delayed = held_back.find(needed, agency.waiting)
-  changes = needed.filter((identity, _) => not delayed.has(identity))
+  held_back = held_back.find(needed, agency.waiting)
+  changes = needed.filter((identity, _) => not held_back.has(identity))
   number = (agency.latest?.number else 1) + 1
-  write(agency, wanted, Submission { header: Header { year: 2026, number }, changes }, delayed)
+  write(agency, wanted, Submission { header: Header { year: 2026, number }, changes }, held_back)
 }
 
 test "the sheet gives each payer's totals, and the reason for each record" {

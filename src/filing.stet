@@ -11,7 +11,7 @@ import ./submission { Header, Number, Submission, Year }
 pub type Filing { pub readonly submission: Submission, pub readonly text: Text }
 
 // There's no filing if nothing is needed, or if all that's needed is held back.
-pub data Prepared { filing: Filing?, held_back: HeldBack }
+pub data Prepared { filing: Filing?, held_back: Map<Identity, HeldBack> }
 
 pub type CannotFile = other_year(filed: Year, given: Year) | out_of_numbers
 
@@ -65,9 +65,9 @@ pub fn prepare(agency: Agency, client: ClientTable, dropped: [Tin] = []) -> Prep
   claim if succeeds {
     every identity: Identity {
       filed = result.filing?.submission.changes.get(identity)
-      delayed = result.held_back.get(identity)?.change
-      (filed is none or delayed is none)
-        and (filed else delayed)
+      held_back = result.held_back.get(identity)?.change
+      (filed is none or held_back is none)
+        and (filed else held_back)
           == corrections.needed(agency.expects(identity), client.wanted.get(identity))
     }
   }
@@ -92,7 +92,7 @@ pub fn prepare(agency: Agency, client: ClientTable, dropped: [Tin] = []) -> Prep
 
   // It's refused for the wrong payers or for another year, and otherwise only for a change after
   // submission 9999. So no value that the agency holds, however damaged, stops its correction.
-  spec is_wrong = not are_rightly_named(agency, client.wanted, dropped)
+  spec is_wrong = not are_rightly_named_once_accepted(agency, client.wanted, dropped)
     or (agency.latest is some(latest) and client.year is some(year) and year != latest.year)
   claim if is_wrong { fails }
   claim if fails {
@@ -112,9 +112,9 @@ pub fn prepare(agency: Agency, client: ClientTable, dropped: [Tin] = []) -> Prep
     needed_records(agency.expected(), client.wanted, dropped)
   }
 
-  delayed = held_back.find(changes, agency.waiting)
-  changes.retain((identity, _) => not delayed.has(identity))
-  if changes.is_empty() { return Prepared { filing: none, held_back: delayed } }
+  held_back = held_back.find(changes, agency.waiting)
+  changes.retain((identity, _) => not held_back.has(identity))
+  if changes.is_empty() { return Prepared { filing: none, held_back } }
   next = Submission { header: next_header(agency, client), changes }
   text = submission.write(next)
 
@@ -130,11 +130,11 @@ pub fn prepare(agency: Agency, client: ClientTable, dropped: [Tin] = []) -> Prep
     corrections.plan_gives_the_clients_figures(agency.held, client.wanted, read_back.changes)
   }
 
-  Prepared { filing: Filing { submission: next, text }, held_back: delayed }
+  Prepared { filing: Filing { submission: next, text }, held_back }
 }
 
 // The payers that are left out are judged as if the waiting records will be accepted.
-spec fn are_rightly_named(agency: Agency, wanted: Returns, named: [Tin]) -> Bool {
+spec fn are_rightly_named_once_accepted(agency: Agency, wanted: Returns, named: [Tin]) -> Bool {
   (every identity: Identity {
     agency.expects(identity) is none
       or dropped_payers.has_payer(wanted, identity.payer)

@@ -1,6 +1,6 @@
 import ./agency { Waiting }
 import ./dropped_payers { WrongPayers }
-import ./held_back { Delayed }
+import ./held_back { HeldBack }
 import ./samples { ann, bob, figures }
 
 fn only_ann() -> Returns { Map.of_pairs([(ann(), figures(100))]) }
@@ -46,7 +46,7 @@ test "what's needed is worked out as if the waiting record will be accepted" {
   prepared = prepare(waiting_on_ann(:canceled), ClientTable { year: 2026, wanted })
   expect prepared.filing?.submission.changes == Map.of_pairs([(bob(), Change.original(figures(5)))])
   expect prepared.held_back
-    == Map.of_pairs([(ann(), Delayed { change: :original(figures(100)), waits_for: 2 })])
+    == Map.of_pairs([(ann(), HeldBack { change: :original(figures(100)), waits_for: 2 })])
 }
 
 test "a payer whose last cancellation is waiting isn't left out" {
@@ -58,6 +58,7 @@ test "a payer has to be named, though its cancellation is held back and needs no
   agency = waiting_on_ann(:amended(figures(7)), number: 9999)
   empty = ClientTable { year: none, wanted: Map() }
   expect prepare(agency, empty) fails WrongPayers { .. }
-  canceled: HeldBack = Map.of_pairs([(ann(), Delayed { change: :canceled, waits_for: 2 })])
+  canceled: Map<Identity, HeldBack> =
+    Map.of_pairs([(ann(), HeldBack { change: :canceled, waits_for: 2 })])
   expect prepare(agency, empty, [ann().payer]) == Prepared { filing: none, held_back: canceled }
 }

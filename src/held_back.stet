@@ -3,10 +3,8 @@ import ./agency { Waiting }
 import ./records { AccountKey, Change, Changes, Identity, Tin }
 import ./submission { Number }
 
-// `waits_for` is one of the submissions that are in this record's way.
-pub data Delayed { change: Change, waits_for: Number }
-
-pub type HeldBack = Map<Identity, Delayed>
+// A needed record that can't be filed yet. `waits_for` is one of the submissions in its way.
+pub data HeldBack { change: Change, waits_for: Number }
 
 // Two records are related if they have one of these in common.
 type Link = payee(Tin) | account(AccountKey)
@@ -19,12 +17,12 @@ fn links_of(identity: Identity) -> [Link; 2] {
 type Links = Map<Link, List<Int>>
 
 // Returns the needed records that are related to a waiting one, or to another that's held back.
-pub fn find(needed: Changes, waiting: Map<Identity, Waiting>) -> HeldBack {
+pub fn find(needed: Changes, waiting: Map<Identity, Waiting>) -> Map<Identity, HeldBack> {
   claim is_part_of(result, needed) and has_reasons(result, waiting)
   claim every identity, _ in needed { result.has(identity) or is_clear(identity, waiting, result) }
   claim if waiting.is_empty() { result.is_empty() }
 
-  var found: HeldBack = Map()
+  var found = Map<Identity, HeldBack>()
   if waiting.is_empty() { return found }
 
   var links = index_links(needed)
@@ -67,7 +65,7 @@ fn index_links(needed: Changes) -> Links {
 }
 
 fn add_related(
-  edit found: HeldBack,
+  edit found: Map<Identity, HeldBack>,
   edit links: Links,
   needed: Changes,
   identity: Identity,
@@ -85,7 +83,13 @@ fn add_related(
 }
 
 // Each link is followed only once, so even a TIN that every record has takes linear time.
-fn follow(edit found: HeldBack, edit links: Links, needed: Changes, link: Link, waits_for: Number) {
+fn follow(
+  edit found: Map<Identity, HeldBack>,
+  edit links: Links,
+  needed: Changes,
+  link: Link,
+  waits_for: Number,
+) {
   proved require is_index_of(links, needed, found), is_part_of(found, needed)
   claim is_index_of(links, needed, found) and is_part_of(found, needed)
   claim not links.has(link) and every other, _ in links { (old links).has(other) }
@@ -100,7 +104,7 @@ fn follow(edit found: HeldBack, edit links: Links, needed: Changes, link: Link, 
     invariant every i in 0..done { found.has(needed.key_at(positions[i])) }
 
     if not found.has(needed.key_at(at)) {
-      found[needed.key_at(at)] = Delayed { change: needed.value_at(at), waits_for }
+      found[needed.key_at(at)] = HeldBack { change: needed.value_at(at), waits_for }
     }
   }
 }
@@ -110,14 +114,18 @@ pub spec fn are_related(one: Identity, other: Identity) -> Bool {
 }
 
 // The identity is related to no record that's waiting or held back.
-pub spec fn is_clear(identity: Identity, waiting: Map<Identity, Waiting>, found: HeldBack) -> Bool {
+pub spec fn is_clear(
+  identity: Identity,
+  waiting: Map<Identity, Waiting>,
+  found: Map<Identity, HeldBack>,
+) -> Bool {
   (every other, _ in waiting { not are_related(identity, other) })
     and every other, _ in found { not are_related(identity, other) }
 }
 
 // Each record is related to a waiting one in the submission that it names, or to one ahead of it
 // that names the same submission. So records never hold each other back in a circle.
-pub spec fn has_reasons(found: HeldBack, waiting: Map<Identity, Waiting>) -> Bool {
+pub spec fn has_reasons(found: Map<Identity, HeldBack>, waiting: Map<Identity, Waiting>) -> Bool {
   every at in 0..found.size {
     identity = found.key_at(at)
     number = found.value_at(at).waits_for
@@ -128,11 +136,11 @@ pub spec fn has_reasons(found: HeldBack, waiting: Map<Identity, Waiting>) -> Boo
   }
 }
 
-spec fn is_part_of(found: HeldBack, needed: Changes) -> Bool {
-  every identity, delayed in found { needed.get(identity) == delayed.change }
+spec fn is_part_of(found: Map<Identity, HeldBack>, needed: Changes) -> Bool {
+  every identity, record in found { needed.get(identity) == record.change }
 }
 
-spec fn starts_with(found: HeldBack, start: HeldBack) -> Bool {
+spec fn starts_with(found: Map<Identity, HeldBack>, start: Map<Identity, HeldBack>) -> Bool {
   start.size <= found.size and every at in 0..start.size {
     found.key_at(at) == start.key_at(at) and found.value_at(at) == start.value_at(at)
   }
@@ -163,7 +171,7 @@ spec fn is_indexed(links: Links, needed: Changes, at: Int) -> Bool {
 }
 
 // Each needed record that hasn't been found can still be reached by both of its links.
-spec fn is_index_of(links: Links, needed: Changes, found: HeldBack) -> Bool {
+spec fn is_index_of(links: Links, needed: Changes, found: Map<Identity, HeldBack>) -> Bool {
   has_only_true_links(links, needed) and every at in 0..needed.size {
     found.has(needed.key_at(at)) or is_indexed(links, needed, at)
   }

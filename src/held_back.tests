@@ -19,7 +19,7 @@ test "a record waits for its own identity, its TIN under any payer, or its payer
     payee("A1", "200000009", "OTHER"),
   )
   expect find(canceling([bob(), related]), waiting_in([(ann(), 2)]))
-    == Map.of_pairs([(related, Delayed { change: :canceled, waits_for: 2 })])
+    == Map.of_pairs([(related, HeldBack { change: :canceled, waits_for: 2 })])
 }
 
 test "the same name, or the same account under another payer, holds nothing back" {
@@ -37,7 +37,8 @@ test "a chain of related records is held back to its end, whatever its order" {
   ]
   needed = canceling(each(chain, chain.reversed()) + [bob()])
   found = find(needed, waiting_in([(eve(), 2), (ann(), 3)]))
-  expect found == Map.of(chain, identity => (identity, Delayed { change: :canceled, waits_for: 3 }))
+  expect found
+    == Map.of(chain, identity => (identity, HeldBack { change: :canceled, waits_for: 3 }))
 }
 
 // There are few values of each kind, so that records are often related.
@@ -49,7 +50,8 @@ fn identity_of(sample: Sample) -> Identity {
   payee("A{sample.account}", "20000000{sample.tin}", "PAYEE", payer)
 }
 
-// The ticket's rule, applied until nothing more is held back.
+// Holds back each needed record that has the TIN, or the payer and account, of one that's waiting
+// or held back, until there are no more.
 fn model_held_back(needed: [Identity], waiting: [Identity]) -> Set<Identity> {
   var held = Set<Identity>()
   for _ in needed {
@@ -69,8 +71,8 @@ test "what's held back agrees with a plain model" (samples: List<Sample>, sent: 
     waiting_in(out.map(identity => (identity, if identity.tin == "200000000" { 1 } else { 2 })))
   found = find(canceling(needed), waiting)
   expect Set.of(found.keys()) == model_held_back(needed, out)
-  for identity, delayed in found {
-    named = waiting.filter((_, record) => record.sent_in == delayed.waits_for).keys()
+  for identity, held_back in found {
+    named = waiting.filter((_, record) => record.sent_in == held_back.waits_for).keys()
     expect model_held_back(needed, named).has(identity)
   }
 }

@@ -212,11 +212,10 @@ spec fn are_notices_put_away() -> Bool {
 
 fn preview(agency: Agency, client: ClientTable, dropped: [Tin]) {
   prepared = filing.prepare(agency, client, dropped)
-  delayed = prepared.held_back
+  held_back = prepared.held_back
   text = match prepared.filing {
-    some(next) => explanation.write(agency, client.wanted, next.submission, delayed)
-    none =>
-      "{explanation.nothing_to_file(agency, delayed)}\n{explanation.outstanding(agency, delayed)}"
+    some(next) => explanation.write(agency, client.wanted, next.submission, held_back)
+    none => "{explanation.nothing_to_file(agency, held_back)}\n{explanation.outstanding(agency, held_back)}"
   }
 
   Console.print(text.trim_end())
