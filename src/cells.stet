@@ -6,14 +6,33 @@ import ./submission { Year }
 
 pub type Column = year | payer_tin | account | payee_tin | payee_name | paid | withheld
 
+// Why a name, an account or an amount is refused.
+pub type Flaw =
+  | not_agency_text(width: Int)
+  | garbled
+  | spreadsheet_error
+  | exponent
+  | not_cents
+  | three_places
+
+// Returns what the cell should be instead.
+pub fn Flaw.expected(self) -> Text {
+  match self {
+    :not_agency_text(width) => "1 to {width} Latin letters, digits or punctuation marks"
+    :garbled => "free of garbled letters"
+    :spreadsheet_error => "free of spreadsheet errors"
+    :exponent => "written in full, with no exponent"
+    :not_cents => "dollars and whole cents, from 0 to 9,999,999,999.99"
+    :three_places => "written without three digits after the point, which may mean thousands"
+  }
+}
+
 // Reads a cell of the header, such as "Payee Name".
 pub fn column(cell: Str) -> Column? {
   Column.from_name(unicode.trim(cell).lower_ascii().replace(" ", "_"))
 }
 
 pub fn year(cell: Str) -> Year? { Year.of(try unicode.trim(cell).to_int()) }
-pub fn account(cell: Str) -> Account? { Account.of(agency_spelling(cell)) }
-pub fn name(cell: Str) -> Name? { Name.of(agency_spelling(cell)) }
 
 pub const tin_forms = "123456789, 123-45-6789 or 12-3456789"
 
@@ -28,6 +47,27 @@ pub fn tin(cell: Str) -> Tin? {
   }
 
   if has_dashes_in_place { Tin.of(written.replace("-", "")) } else { none }
+}
+
+pub fn name(cell: Str) -> Name { agency_text(cell, records.name_width) }
+
+pub fn account(cell: Str) -> Account {
+  spelled: Account = agency_text(cell, records.account_width)
+  if is_exponent(spelled) { fail Flaw.exponent }
+  spelled
+}
+
+// Reads a name or an account as it would be filed.
+fn agency_text(cell: Str, width: Int) -> Text {
+  if is_misdecoded(cell) { fail Flaw.garbled }
+  spelled = agency_spelling(cell)
+  if spelled.size > width or not records.is_agency_text(spelled) {
+    fail Flaw.not_agency_text(width)
+  }
+
+  if has_lost_letter(spelled) { fail Flaw.garbled }
+  if is_spreadsheet_error(spelled) { fail Flaw.spreadsheet_error }
+  spelled
 }
 
 // What a spreadsheet shows in place of a value when a formula fails.
@@ -74,7 +114,13 @@ fn is_digits(text: Str) -> Bool {
 
 // Reads dollars, such as 1234, 1234.5 or $1,234.50. An exponent isn't allowed, since a spreadsheet
 // that writes one has dropped digits.
-pub fn cents(cell: Str) -> Cents? {
+pub fn cents(cell: Str) -> Cents {
+  amount = parse_dollars(cell) else fail Flaw.not_cents
+  if has_three_places(cell) { fail Flaw.three_places }
+  amount
+}
+
+fn parse_dollars(cell: Str) -> Cents? {
   (whole, point) = unicode.trim(unicode.trim(cell).trim_prefix("$")).cut('.')
   fraction = point else "0"
   if fraction.is_empty() or (whole.is_empty() and point is none) { return none }

@@ -33,7 +33,7 @@ test "of all the short mixes of digits, points, Es and signs, just these are exp
 }
 
 test "amounts are read to the cent" {
-  expect cents(each("1234.5", "1234.50", "1,234.50", " $1,234.500 ", "$ 1234.50")) == 123_450
+  expect cents(each("1234.5", "1234.50", "1,234.50", " $1,234.5000 ", "$ 1234.50")) == 123_450
   expect cents("1,234") == 123_400
   expect cents(each("0.07", ".07")) == 7
   expect cents(each("0", "0.00")) == 0
@@ -47,10 +47,14 @@ test "every amount reads back, with or without commas" (amount: Cents) {
 }
 
 test "an amount that would need rounding or guessing is refused" {
-  expect cents(each("", "$", ".", "1.", "1.005", "1.2.3", "1.2x", "1 000", "n/a")) is none
-  expect cents(each("-5", "+5", "(5.00)", "1.23457E+11", "1e3", "1.e0")) is none
-  expect cents(each("12,50", "0,125", ",125", "1234,567", "1,,234", "1.234,50")) is none
-  expect cents(each("10000000000.00", "99999999999999999999999")) is none
+  expect cents(each("", "$", ".", "1.", "1.005", "1.2.3", "1.2x", "1 000", "n/a")) fails :not_cents
+  expect cents(each("-5", "+5", "(5.00)", "1.23457E+11", "1e3", "1.e0")) fails :not_cents
+  expect cents(each("12,50", "0,125", ",125", "1234,567", "1,,234", "1.234,50")) fails :not_cents
+  expect cents(each("10000000000.00", "99999999999999999999999")) fails :not_cents
+}
+
+test "three digits after the point are refused, even if they'd make whole cents" {
+  expect cents(each("12.400", "0.000", ".400", " $1,234.500 ")) fails :three_places
 }
 
 // A plain model of an amount. It takes commas only where it would have put them itself.
@@ -78,7 +82,11 @@ test "every short mix of digits, points and commas is read as a model reads it" 
   for code in 0..4.pow(size) {
     var cell = ""
     for place in 0..size { cell.add(["0", "7", ".", ","][code / 4.pow(place) % 4]) }
-    expect (cell, cents(cell).map(found => Int(found))) == (cell, model_cents(cell))
+    match model_cents(cell) {
+      none => expect cents(cell) fails :not_cents
+      some(_) if cell.cut('.').1?.size == 3 => expect cents(cell) fails :three_places
+      some(amount) => expect (cell, Int(cents(cell))) == (cell, amount)
+    }
   }
 }
 
@@ -96,7 +104,12 @@ test "a name that's spelled as the agency does is left alone" (codes: List<u8>) 
   var text = "X"
   for code in codes.first_items(78) { text.push_char(Char(32 + code % 95)) }
   spelled = text.upper_ascii().words().list().join(" ")
-  expect name(text) == spelled and name(spelled) == spelled
+  expect agency_spelling(text) == spelled and agency_spelling(spelled) == spelled
+  if any at in 1..spelled.size { spelled[at - 1] == '?' and spelled[at] is 'A'..='Z' } {
+    expect name(text) fails :garbled
+  } else {
+    expect name(text) == spelled and name(spelled) == spelled
+  }
 }
 
 test "capitals, spaces and accents don't change a name" {

@@ -1,7 +1,7 @@
 // The client's current figures, as a CSV file with a row for each payee.
 import csv
 import ./cells { Column }
-import ./records { Account, AccountKey, Cents, Figures, Identity, Mistake, Name, Returns, Tin }
+import ./records { AccountKey, Figures, Identity, Mistake, Returns, Tin }
 import ./submission { Year }
 
 // Only a table with no rows has no year.
@@ -167,14 +167,14 @@ fn parse_row(header: [Column?], row: [Text]) -> Row {
   year = read_year(cell_in(header, row, :year))
   identity = Identity {
     payer: read_tin(cell_in(header, row, :payer_tin)),
-    account: read_account(cell_in(header, row, :account)),
+    account: read_cell(cell_in(header, row, :account), cells.account),
     tin: read_tin(cell_in(header, row, :payee_tin)),
-    name: read_name(cell_in(header, row, :payee_name)),
+    name: read_cell(cell_in(header, row, :payee_name), cells.name),
   }
 
-  paid = read_cents(cell_in(header, row, :paid))
+  paid = read_cell(cell_in(header, row, :paid), cells.cents)
   withheld_cell = cell_in(header, row, :withheld)
-  withheld = if withheld_cell.text.is_blank() { 0 } else { read_cents(withheld_cell) }
+  withheld = if withheld_cell.text.is_blank() { 0 } else { read_cell(withheld_cell, cells.cents) }
   if withheld > paid { fail bad_cell(withheld_cell, "no more than was paid") }
   Row { year, identity, figures: Figures { paid, withheld } }
 }
@@ -196,40 +196,9 @@ fn read_tin(cell: Cell) -> Tin {
   }
 }
 
-fn read_account(cell: Cell) -> Account {
-  if cells.is_misdecoded(cell.text) { fail garbled(cell) }
-  account = cells.account(cell.text) else fail bad_text(cell, records.account_width)
-  if cells.has_lost_letter(account) { fail garbled(cell) }
-  if cells.is_spreadsheet_error(account) { fail spreadsheet_error(cell) }
-  if cells.is_exponent(account) { fail bad_cell(cell, "written in full, with no exponent") }
-  account
+fn read_cell<T>(cell: Cell, reader: fn(Str) -> T fails cells.Flaw) -> T {
+  reader(cell.text) catch flaw { fail bad_cell(cell, flaw.expected()) }
 }
-
-fn read_name(cell: Cell) -> Name {
-  if cells.is_misdecoded(cell.text) { fail garbled(cell) }
-  name = cells.name(cell.text) else fail bad_text(cell, records.name_width)
-  if cells.has_lost_letter(name) { fail garbled(cell) }
-  if cells.is_spreadsheet_error(name) { fail spreadsheet_error(cell) }
-  name
-}
-
-fn read_cents(cell: Cell) -> Cents {
-  cents = cells.cents(cell.text)
-    else fail bad_cell(cell, "dollars and whole cents, from 0 to 9,999,999,999.99")
-
-  if cells.has_three_places(cell.text) {
-    fail bad_cell(cell, "written without three digits after the point, which may mean thousands")
-  }
-
-  cents
-}
-
-fn bad_text(cell: Cell, width: Int) -> BadRow {
-  bad_cell(cell, "1 to {width} Latin letters, digits or punctuation marks")
-}
-
-fn garbled(cell: Cell) -> BadRow { bad_cell(cell, "free of garbled letters") }
-fn spreadsheet_error(cell: Cell) -> BadRow { bad_cell(cell, "free of spreadsheet errors") }
 
 fn bad_cell(cell: Cell, expected: Str) -> BadRow {
   BadRow { message: "{cell.column.name} should be {expected}, not \"{cell.text}\"" }
@@ -281,20 +250,23 @@ spec fn says(
 ) -> Bool {
   opaque
 
-  withheld = cell_under(header, row, :withheld)
+  withheld_cell = cell_under(header, row, :withheld)
   row.size == header.size
     and year is not none
     and is_undamaged_as_written(header, row)
     and cells.year(cell_under(header, row, :year)) == year
     and cells.tin(cell_under(header, row, :payer_tin)) == identity.payer
-    and cells.account(cell_under(header, row, :account)) == identity.account
+    and cells.account(cell_under(header, row, :account)) returns account
     and cells.tin(cell_under(header, row, :payee_tin)) == identity.tin
-    and cells.name(cell_under(header, row, :payee_name)) == identity.name
-    and cells.cents(cell_under(header, row, :paid)) == figures.paid
-    and if withheld.is_blank() {
+    and cells.name(cell_under(header, row, :payee_name)) returns name
+    and cells.cents(cell_under(header, row, :paid)) returns paid
+    and account == identity.account
+    and name == identity.name
+    and paid == figures.paid
+    and if withheld_cell.is_blank() {
       figures.withheld == 0
     } else {
-      cells.cents(withheld) == figures.withheld
+      cells.cents(withheld_cell) returns withheld and withheld == figures.withheld
     }
 }
 
@@ -320,6 +292,8 @@ spec fn has_every_row(client: ClientTable, header: [Column?], rows: [RawRow]) ->
   }
 }
 
+// This is opaque because the loop in `parse_rows` only has to carry it from one row to the next.
+// Letting the prover look into the damage rules there slows that loop's proof.
 spec fn is_undamaged(identity: Identity, figures: Figures) -> Bool {
   opaque
 

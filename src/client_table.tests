@@ -1,3 +1,4 @@
+import ./records { Cents }
 import ./samples { ann, bob, eve, figures, table_of }
 
 fn mistakes_in(text: Str) -> List<Text> {
