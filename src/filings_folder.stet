@@ -7,21 +7,15 @@ import system
 import ./agency { Agency, LostNotice }
 import ./corrections { Conflict }
 import ./filing { Filing }
+import ./folder_names { Slot, explanation_file, file_in, file_of, free_notice_name }
+import ./folder_names { in_reading_order, is_further_notice, is_submission_name, notice_file }
+import ./folder_names { place_of, submission_file }
 import ./notice { Verdicts }
 import ./records { Mistake }
-import ./submission { Header, Number, number_text }
+import ./submission { Header, number_text }
 
 // The files don't show for sure what the agency holds.
 pub data BadHistory { message: Text }
-
-const submission_file = "submission.txt"
-const explanation_file = "explanation.txt"
-const notice_file = "notice.txt"
-
-pub fn place_of(folder: Path, number: Int) -> Path { "{folder}/{number_text(number)}" }
-
-fn file_in(place: Path, name: Str) -> Path { "{place}/{name}" }
-fn file_of(folder: Path, number: Int, name: Str) -> Path { file_in(place_of(folder, number), name) }
 
 // A notice that was named on the command line. It's read once, so what's saved is what was checked.
 pub type Given {
@@ -66,9 +60,6 @@ pub fn Download.to_given(self) -> Given {
     :unreadable(e) => fail e
   }
 }
-
-// The submission whose folder a notice goes in, and its name there.
-pub data Slot { number: Number, name: Text }
 
 // These are in the order in which they were given.
 pub type Incoming = Map<Slot, Given>
@@ -178,7 +169,7 @@ fn submission_names(folder: Path) -> List<Text> {
   for at, name in names {
     invariant are_submissions_among(numbered, folder, names[..at])
 
-    if not is_numbered(name) { continue }
+    if not is_submission_name(name) { continue }
     path = file_in(folder, name)
     if kind_of(path) is not :file {
       numbered.push(name)
@@ -192,7 +183,7 @@ fn submission_names(folder: Path) -> List<Text> {
 
 spec fn are_submissions_among(numbered: [Text], folder: Path, names: [Text]) -> Bool {
   (every name in numbered { names.has(name) }) and every name in names {
-    numbered.has(name) or not is_numbered(name) or was_plain_file(file_in(folder, name))
+    numbered.has(name) or not is_submission_name(name) or was_plain_file(file_in(folder, name))
   }
 }
 
@@ -263,12 +254,6 @@ spec fn is_replayed_so_far(agency: Agency) -> Bool {
   }
 }
 
-fn is_numbered(name: Str) -> Bool {
-  claim result == every byte in name.bytes { '0' <= byte <= '9' }
-
-  name.bytes.all(byte => byte.is_digit())
-}
-
 // The client's folder itself, one of its numbered folders, or any other folder below it.
 type Level = top | numbered | other
 
@@ -286,7 +271,7 @@ fn refuse_out_of_place(folder: Path, place: Path, level: Level) {
     }
 
     if kind_of(path) is :folder {
-      is_in_place = level is :top and is_numbered(name)
+      is_in_place = level is :top and is_submission_name(name)
       refuse_out_of_place(folder, path, if is_in_place { :numbered } else { :other })
     }
   }
@@ -378,14 +363,6 @@ fn notice_names(place: Path) -> List<Text> {
   if io.exists(file_in(place, notice_file)) { [notice_file] + in_order } else { in_order }
 }
 
-// A number may be too long for an Int, so it's compared by its digits.
-fn in_reading_order(names: [Text]) -> List<Text> {
-  names.sorted_by(name => {
-    digits = name.trim_prefix("notice-").trim_suffix(".txt").trim_start_chars("0")
-    (name != notice_file, digits.size, digits, name[..])
-  })
-}
-
 // Returns the names of a submission's notices, and then those that its incoming ones will have.
 fn names_with(incoming: Incoming, folder: Path, number: Int) -> List<Text> {
   claim if succeeds {
@@ -409,11 +386,6 @@ fn names_with(incoming: Incoming, folder: Path, number: Int) -> List<Text> {
 // The file to name in a message about this notice.
 fn source_of(folder: Path, slot: Slot, incoming: Incoming) -> Path {
   incoming.get(slot)?.file else file_of(folder, slot.number, slot.name)
-}
-
-fn is_further_notice(name: Str) -> Bool {
-  number = name.strip_prefix("notice-")?.strip_suffix(".txt") else return false
-  not number.is_empty() and is_numbered(number)
 }
 
 fn read_verdicts(
@@ -528,20 +500,6 @@ pub fn find_saved(folder: Path, download: Download) -> Path? {
   }
 
   none
-}
-
-// Saving a notice over an earlier one would lose that one's verdicts.
-fn free_notice_name(names: [Text]) -> Text {
-  claim not names.has(result)
-
-  taken = Set.of(names)
-  var name: Text = notice_file, number = 1
-  while taken.has(name) {
-    number += 1
-    name = "notice-{number}.txt"
-  }
-
-  name
 }
 
 fn bad_line(path: Path, mistake: Mistake) -> BadHistory {

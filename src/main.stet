@@ -13,6 +13,7 @@ import ./dropped_payers { WrongPayers }
 import ./explanation
 import ./filing { CannotFile }
 import ./filings_folder { BadHistory, Download, History, Incoming }
+import ./folder_names
 import ./records { Tin }
 
 // Writes the correction records that bring the agency into agreement with a client's table.
@@ -189,7 +190,7 @@ fn run(options: Options, edit downloads: List<Download>) {
 
   sheet = explanation.write(agency, client.wanted, next.submission, prepared.held_back)
   filings_folder.add(folder, next, sheet)
-  place = filings_folder.place_of(folder, next.submission.header.number)
+  place = folder_names.place_of(folder, next.submission.header.number)
   summary = explanation.summary(agency, client.wanted, next.submission.changes, prepared.held_back)
   Console.print("Wrote {place}: {summary}")
 }
