@@ -5,6 +5,7 @@ import file_trees
 import io
 import system
 import ./agency { Agency, LostNotice }
+import ./bad_history { BadHistory }
 import ./corrections { Conflict }
 import ./filing { Filing }
 import ./folder_names { Slot, explanation_file, file_in, file_of, free_notice_name }
@@ -13,9 +14,6 @@ import ./folder_names { place_of, submission_file }
 import ./notice { Verdicts }
 import ./records { Mistake }
 import ./submission { Header, number_text }
-
-// The files don't show for sure what the agency holds.
-pub data BadHistory { message: Text }
 
 // A notice that was named on the command line. It's read once, so what's saved is what was checked.
 pub type Given {
@@ -28,8 +26,11 @@ pub type Given {
 fn read_given(file: Path) -> Given {
   claim if succeeds { result.is_from(file) }
 
-  text = io.read(file).into_text() else fail BadHistory { message: "{file}: this isn't plain text" }
-  header = notice.header_of(text) catch Mistake(mistake) { fail bad_line(file, mistake) }
+  text = io.read(file).into_text() else fail bad_history.not_text(file)
+  header = notice.header_of(text) catch Mistake(mistake) {
+    fail bad_history.bad_line(file, mistake)
+  }
+
   Given { file, text: Frozen.of(text), header }
 }
 
@@ -122,15 +123,9 @@ pub fn load(folder: Path, is_first: Bool, take given: List<Given> = []) -> Histo
 
   numbered = submission_names(folder)
   refuse_strays(folder, numbered, given)
-  if numbered.is_empty() and not is_first {
-    fail BadHistory {
-      message: "{folder} has no submissions; if nothing was filed yet, use --first",
-    }
-  }
+  if numbered.is_empty() and not is_first { fail bad_history.no_submissions(folder) }
 
-  if is_first and not numbered.is_empty() {
-    fail BadHistory { message: "{folder} has submissions already, so leave out --first" }
-  }
+  if is_first and not numbered.is_empty() { fail bad_history.not_first(folder) }
 
   incoming = find_slots(folder, given)
   var agency = Agency {}
@@ -145,9 +140,7 @@ pub fn load(folder: Path, is_first: Bool, take given: List<Given> = []) -> Histo
     invariant every i in 0..index { numbered[i] == zero_padded(i + 1, 4) }
 
     expected = number_text(index + 1)
-    if name != expected {
-      fail BadHistory { message: "{folder}: expected submission {expected} next, but found {name}" }
-    }
+    if name != expected { fail bad_history.out_of_sequence(folder, expected, name) }
 
     agency = replay(agency, folder, index + 1, incoming)
   }
@@ -204,9 +197,7 @@ pub fn refuse_strays(folder: Path, numbered: [Text], given: [Given]) {
 
   for one in given {
     if not numbered.has(number_text(one.header.number)) {
-      fail BadHistory {
-        message: "{one.file}: this notice is for {one.header}, which {folder} doesn't have",
-      }
+      fail bad_history.stray_notice(one.file, one.header, folder)
     }
   }
 }
@@ -264,10 +255,7 @@ fn refuse_out_of_place(folder: Path, place: Path, level: Level) {
     if name.starts_with(".") { continue }
     path: Path = "{place}/{name}"
     if name == submission_file and level is not :numbered {
-      fail BadHistory {
-        message: "{path} is out of place: its folder was moved, renamed or copied, "
-          + "or {folder} is the wrong folder",
-      }
+      fail bad_history.out_of_place(path, folder)
     }
 
     if kind_of(path) is :folder {
@@ -307,15 +295,13 @@ fn replay(take agency: Agency, folder: Path, number: Int, incoming: Incoming) ->
 
   sent_path = file_of(folder, number, submission_file)
   sent = submission.parse(io.read_text(sent_path)) catch Mistake(mistake) {
-    fail bad_line(sent_path, mistake)
+    fail bad_history.bad_line(sent_path, mistake)
   }
 
-  if sent.header.number != number {
-    fail BadHistory { message: "{sent_path}: this is {sent.header}, in the wrong folder" }
-  }
+  if sent.header.number != number { fail bad_history.other_number(sent_path, sent.header) }
 
   if agency.latest is some(latest) and latest.year != sent.header.year {
-    fail BadHistory { message: "{sent_path}: this is {sent.header}, but it follows {latest}" }
+    fail bad_history.other_year(sent_path, sent.header, latest)
   }
 
   as_they_came = names_with(incoming, folder, number)
@@ -325,22 +311,18 @@ fn replay(take agency: Agency, folder: Path, number: Int, incoming: Incoming) ->
   if notices != as_they_came { _ = read_verdicts(folder, as_they_came, incoming, sent) }
   verdicts = read_verdicts(folder, notices, incoming, sent)
   agency.answering(sent, verdicts) catch e {
-    fail BadHistory {
-      message: match e {
-        LostNotice(lost) => "{place_of(folder, lost.sent_in)}: a notice was lost, since "
-          + "{lost.identity} has no verdict there but was filed again; "
-          + "nothing can be filed without it, even with --file-ahead"
-        Conflict(conflict) => {
-          is_one_notice = notices.size == 1 and verdicts.has(conflict.identity)
-          path = if is_one_notice {
-            source_of(folder, Slot { number, name: notices[0] }, incoming)
-          } else {
-            sent_path
-          }
-
-          "{path}: the earlier filings rule out accepting the record for {conflict.identity}"
+    fail match e {
+      LostNotice(lost) => bad_history.lost_notice(folder, lost)
+      Conflict(conflict) => {
+        is_one_notice = notices.size == 1 and verdicts.has(conflict.identity)
+        path = if is_one_notice {
+          source_of(folder, Slot { number, name: notices[0] }, incoming)
+        } else {
+          sent_path
         }
-      },
+
+        bad_history.ruled_out(path, conflict.identity)
+      }
     }
   }
 }
@@ -428,13 +410,11 @@ fn read_verdicts(
     } else {
       notice.parse(io.read_text(path), sent)
     }) catch Mistake(mistake) {
-      fail bad_line(path, mistake)
+      fail bad_history.bad_line(path, mistake)
     }
 
     verdicts = notice.combine(verdicts, further) catch opposite {
-      fail BadHistory {
-        message: "{path}: an earlier notice has the opposite verdict on {opposite.identity}",
-      }
+      fail bad_history.opposite_verdict(path, opposite.identity)
     }
   }
 
@@ -474,11 +454,7 @@ pub fn refuse_waiting(folder: Path, agency: Agency) {
   latest = agency.latest else panic("a waiting record was sent")
   count = agency.waiting.count((_, waiting) => waiting.sent_in == number)
   path = file_of(folder, number, free_notice_name(notice_names(place_of(folder, number))))
-  fail BadHistory {
-    message: "{Header { ..latest, number }} is waiting, "
-      + "with no verdict yet on {count} of {agency.record_counts[number]} records; "
-      + "save its next notice as {path}, or add --file-ahead to file what's safe now",
-  }
+  fail bad_history.waiting(Header { ..latest, number }, count, agency.record_counts[number], path)
 }
 
 // Returns where the submission that a given notice answers has it already, byte for byte. This is
@@ -500,10 +476,6 @@ pub fn find_saved(folder: Path, download: Download) -> Path? {
   }
 
   none
-}
-
-fn bad_line(path: Path, mistake: Mistake) -> BadHistory {
-  BadHistory { message: "{path}:{mistake.line}: {mistake.message}" }
 }
 
 // Returns where it was saved, or none if it was there already. It never replaces a file.

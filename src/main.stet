@@ -7,12 +7,13 @@ import file_details
 import io
 import system
 import ./agency { Agency }
+import ./bad_history { BadHistory }
 import ./cells
 import ./client_table { BadTable, ClientTable }
 import ./dropped_payers { WrongPayers }
 import ./explanation
 import ./filing { CannotFile }
-import ./filings_folder { BadHistory, Download, History, Incoming }
+import ./filings_folder { Download, History, Incoming }
 import ./folder_names
 import ./records { Tin }
 
