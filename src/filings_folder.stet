@@ -5,89 +5,18 @@ import file_trees
 import io
 import system
 import ./agency { Agency, LostNotice }
-import ./bad_history { BadHistory }
+import ./bad_history
 import ./corrections { Conflict }
 import ./filing { Filing }
 import ./folder_names { Slot, explanation_file, file_in, file_of, free_notice_name }
 import ./folder_names { in_reading_order, is_further_notice, is_submission_name, notice_file }
 import ./folder_names { place_of, submission_file }
+import ./given_notices { Given, Slots }
 import ./notice { Verdicts }
 import ./records { Mistake }
 import ./submission { Header, number_text }
 
-// A notice that was named on the command line. It's read once, so what's saved is what was checked.
-pub type Given {
-  file: Path,
-  text: Frozen<Text>,
-  header: Header,
-  is_stored: Bool = false,  // its submission's folder has this very text already
-}
-
-fn read_given(file: Path) -> Given {
-  claim if succeeds { result.is_from(file) }
-
-  text = io.read(file).into_text() else fail bad_history.not_text(file)
-  header = notice.header_of(text) catch Mistake(mistake) {
-    fail bad_history.bad_line(file, mistake)
-  }
-
-  Given { file, text: Frozen.of(text), header }
-}
-
-pub spec fn Given.is_from(self, file: Path) -> Bool {
-  any io.read(path) returned contents { path == file and contents == @text.bytes }
-}
-
-// What came of reading such a file. A failure is kept for later, as a bad table is reported first.
-pub type Download = given(Given) | unsound(BadHistory) | unreadable(io.Error)
-
-pub fn read_download(file: Path) -> Download {
-  claim if result is :given(given) { given.is_from(file) }
-
-  given = read_given(file) catch failure {
-    return match failure {
-      BadHistory(bad) => :unsound(bad)
-      io.Error(e) => :unreadable(e)
-    }
-  }
-
-  :given(given)
-}
-
-pub fn Download.to_given(self) -> Given {
-  match self {
-    :given(given) => given
-    :unsound(bad) => fail bad
-    :unreadable(e) => fail e
-  }
-}
-
-// These are in the order in which they were given.
-pub type Incoming = Map<Slot, Given>
-
-// This text was read, without a mistake, as a notice for the submission in that numbered folder.
-pub spec fn Given.answers(self, folder: Path, number: Int) -> Bool {
-  any notice.parse(text, sent) returned _ {
-    text == @text.value
-      and sent.header.number == number
-      and any submission.parse(stored) returned own {
-        identical(own, sent)
-          and io.read_text(file_of(folder, number, submission_file)) returned stored
-      }
-  }
-}
-
-// Each given text is incoming, and no other is.
-pub spec fn are_the_same_notices(incoming: Incoming, given: [Given]) -> Bool {
-  (every one in given {
-    any _, other in incoming { other.text == one.text }
-  })
-    and every _, other in incoming {
-      any one in given { other.text == one.text }
-    }
-}
-
-pub data History { agency: Agency = Agency {}, incoming: Incoming = Map() }
+pub data History { agency: Agency = Agency {}, slots: Slots = Slots {} }
 
 // Works out what the agency holds, from every submission and its notices, as if the given ones were
 // in place. An empty history has to be asked for, because naming the wrong folder would otherwise
@@ -100,9 +29,9 @@ pub fn load(folder: Path, is_first: Bool, take given: List<Given> = []) -> Histo
 
   // The given notices are the ones that were counted, and each answers the submission of its slot.
   claim if succeeds {
-    are_the_same_notices(result.incoming, old given)
-      and (every replay(_, _, _, counted) returned _ { identical(counted, result.incoming) })
-      and every slot, one in result.incoming { one.answers(folder, slot.number) }
+    result.slots.has_just(old given)
+      and (every replay(_, _, _, counted) returned _ { identical(counted, result.slots) })
+      and every slot, one in result.slots.given { one.answers(folder, slot.number) }
   }
 
   claim if succeeds { replay never failed and is_replayed_so_far(result.agency) }
@@ -122,18 +51,18 @@ pub fn load(folder: Path, is_first: Bool, take given: List<Given> = []) -> Histo
   refuse_out_of_place(folder, folder, :top)
 
   numbered = submission_names(folder)
-  refuse_strays(folder, numbered, given)
+  given_notices.refuse_strays(folder, numbered, given)
   if numbered.is_empty() and not is_first { fail bad_history.no_submissions(folder) }
 
   if is_first and not numbered.is_empty() { fail bad_history.not_first(folder) }
 
-  incoming = find_slots(folder, given)
+  slots = given_notices.find_slots(folder, given)
   var agency = Agency {}
   for index, name in numbered {
     invariant replay.calls.size == index and replay never failed and is_replayed_so_far(agency)
     invariant agency.can_accept_waiting()
-    invariant every replay(_, _, _, counted) returned _ { identical(counted, incoming) }
-    invariant every slot, one in incoming {
+    invariant every replay(_, _, _, counted) returned _ { identical(counted, slots) }
+    invariant every slot, one in slots.given {
       slot.number > index or one.answers(folder, slot.number)
     }
 
@@ -142,10 +71,10 @@ pub fn load(folder: Path, is_first: Bool, take given: List<Given> = []) -> Histo
     expected = number_text(index + 1)
     if name != expected { fail bad_history.out_of_sequence(folder, expected, name) }
 
-    agency = replay(agency, folder, index + 1, incoming)
+    agency = replay(agency, folder, index + 1, slots)
   }
 
-  History { agency, incoming }
+  History { agency, slots }
 }
 
 // Returns the folder's numbered names, apart from its plain files. Fails if one of those has the
@@ -191,48 +120,6 @@ fn kind_of(path: Path) -> system.FileKind {
   file_details.metadata(path, follow: false)?.kind else fail io.error(path, :missing)
 }
 
-// Fails if a notice answers a submission that isn't among these numbered folders.
-pub fn refuse_strays(folder: Path, numbered: [Text], given: [Given]) {
-  claim succeeds == every one in given { numbered.has(zero_padded(one.header.number, 4)) }
-
-  for one in given {
-    if not numbered.has(number_text(one.header.number)) {
-      fail bad_history.stray_notice(one.file, one.header, folder)
-    }
-  }
-}
-
-// A notice that's given again keeps its slot, so a run that was cut short can just be repeated.
-fn find_slots(folder: Path, take given: List<Given>) -> Incoming {
-  claim if succeeds { are_the_same_notices(result, old given) }
-  claim if succeeds {
-    every slot, _ in result {
-      any one in old given { one.header.number == slot.number }
-    }
-  }
-
-  var incoming: Incoming = Map()
-  for at, one in take given {
-    invariant are_the_same_notices(incoming, (old given)[..at])
-    invariant every slot, _ in incoming {
-      any done in old given { done.header.number == slot.number }
-    }
-
-    if incoming.any((_, earlier) => earlier.text == one.text) { continue }
-    number = one.header.number
-    place = place_of(folder, number)
-    twin = notice_names(place).first_where(name => {
-      not incoming.has(Slot { number, name })
-        and io.read_text(file_in(place, name)) == one.text.value
-    })
-
-    slot = Slot { number, name: twin else free_notice_name(names_with(incoming, folder, number)) }
-    incoming[slot] = Given { ..one, is_stored: twin is not none }
-  }
-
-  incoming
-}
-
 // This is what the latest `replay` gave, or before the first, an agency that holds nothing.
 spec fn is_replayed_so_far(agency: Agency) -> Bool {
   if replay called {
@@ -265,7 +152,7 @@ fn refuse_out_of_place(folder: Path, place: Path, level: Level) {
   }
 }
 
-fn replay(take agency: Agency, folder: Path, number: Int, incoming: Incoming) -> Agency {
+fn replay(take agency: Agency, folder: Path, number: Int, slots: Slots) -> Agency {
   // The submission is the one in this numbered folder, and the verdicts are those of its notices.
   claim before Agency.answering(earlier, sent, _) {
     identical(earlier, old agency)
@@ -278,9 +165,9 @@ fn replay(take agency: Agency, folder: Path, number: Int, incoming: Incoming) ->
   claim before Agency.answering(_, sent, verdicts) {
     last read_verdicts(from, names, extra, answered) returned given
       and from == folder
-      and last names_with(incoming, folder, number) returned found
+      and last Slots.stored_then_given_names(slots, folder, number) returned found
       and names == in_reading_order(found)
-      and identical((extra, answered, given), (incoming, sent, verdicts))
+      and identical((extra, answered, given), (slots, sent, verdicts))
   }
 
   claim if succeeds {
@@ -288,7 +175,7 @@ fn replay(take agency: Agency, folder: Path, number: Int, incoming: Incoming) ->
   }
 
   claim if succeeds {
-    every slot, one in incoming { slot.number != number or one.answers(folder, number) }
+    every slot, one in slots.given { slot.number != number or one.answers(folder, number) }
   }
 
   claim if succeeds and (old agency).can_accept_waiting() { result.can_accept_waiting() }
@@ -304,19 +191,19 @@ fn replay(take agency: Agency, folder: Path, number: Int, incoming: Incoming) ->
     fail bad_history.other_year(sent_path, sent.header, latest)
   }
 
-  as_they_came = names_with(incoming, folder, number)
+  as_they_came = slots.stored_then_given_names(folder, number)
   notices = in_reading_order(as_they_came)
 
   // A given notice that fills a gap is read early, but it's the one to blame for a contradiction.
-  if notices != as_they_came { _ = read_verdicts(folder, as_they_came, incoming, sent) }
-  verdicts = read_verdicts(folder, notices, incoming, sent)
+  if notices != as_they_came { _ = read_verdicts(folder, as_they_came, slots, sent) }
+  verdicts = read_verdicts(folder, notices, slots, sent)
   agency.answering(sent, verdicts) catch e {
     fail match e {
       LostNotice(lost) => bad_history.lost_notice(folder, lost)
       Conflict(conflict) => {
         is_one_notice = notices.size == 1 and verdicts.has(conflict.identity)
         path = if is_one_notice {
-          source_of(folder, Slot { number, name: notices[0] }, incoming)
+          slots.source_of(folder, Slot { number, name: notices[0] })
         } else {
           sent_path
         }
@@ -329,7 +216,7 @@ fn replay(take agency: Agency, folder: Path, number: Int, incoming: Incoming) ->
 
 // Returns the names of a submission's notices, in order of number. A gap is allowed, since it only
 // leaves some records waiting.
-fn notice_names(place: Path) -> List<Text> {
+pub fn notice_names(place: Path) -> List<Text> {
   claim if succeeds {
     any io.list_names(listed) returned names {
       listed == place and every name in names { result.has(name) or not is_further_notice(name) }
@@ -345,38 +232,13 @@ fn notice_names(place: Path) -> List<Text> {
   if io.exists(file_in(place, notice_file)) { [notice_file] + in_order } else { in_order }
 }
 
-// Returns the names of a submission's notices, and then those that its incoming ones will have.
-fn names_with(incoming: Incoming, folder: Path, number: Int) -> List<Text> {
-  claim if succeeds {
-    any notice_names(place) returned stored {
-      place == place_of(folder, number) and every name in stored { result.has(name) }
-    }
-  }
-
-  claim if succeeds {
-    every slot, _ in incoming { slot.number != number or result.has(slot.name) }
-  }
-
-  var names = notice_names(place_of(folder, number))
-  for slot, _ in incoming {
-    if slot.number == number { names.push_unique(slot.name) }
-  }
-
-  names
-}
-
-// The file to name in a message about this notice.
-fn source_of(folder: Path, slot: Slot, incoming: Incoming) -> Path {
-  incoming.get(slot)?.file else file_of(folder, slot.number, slot.name)
-}
-
 fn read_verdicts(
   folder: Path,
   names: [Text],
-  incoming: Incoming,
+  slots: Slots,
   sent: submission.Submission,
 ) -> Verdicts {
-  // Each of these is read in turn, as a notice for this submission. It's the incoming one that will
+  // Each of these is read in turn, as a notice for this submission. It's the given one that will
   // have that name, or else the file that does.
   claim before notice.parse(text, answered) {
     notice.parse.calls.size < names.size
@@ -384,7 +246,7 @@ fn read_verdicts(
       and is_text_of(
         folder,
         Slot { number: sent.header.number, name: names[notice.parse.calls.size] },
-        incoming,
+        slots,
         text,
       )
   }
@@ -393,7 +255,7 @@ fn read_verdicts(
     notice.parse.calls.size == names.size and notice.parse never failed
   }
 
-  claim if succeeds { were_parsed(names, incoming, sent) }
+  claim if succeeds { were_parsed(names, slots, sent) }
 
   // The result has all of their verdicts, and no others.
   claim if succeeds { are_verdicts_so_far(result) }
@@ -401,11 +263,11 @@ fn read_verdicts(
   var verdicts: Verdicts = Map()
   for at, name in names {
     invariant notice.parse.calls.size == at and notice.parse never failed
-    invariant are_verdicts_so_far(verdicts) and were_parsed(names[..at], incoming, sent)
+    invariant are_verdicts_so_far(verdicts) and were_parsed(names[..at], slots, sent)
 
     slot = Slot { number: sent.header.number, name }
-    path = source_of(folder, slot, incoming)
-    further = (if incoming.get(slot) is some(given) {
+    path = slots.source_of(folder, slot)
+    further = (if slots.given.get(slot) is some(given) {
       notice.parse(given.text, sent)
     } else {
       notice.parse(io.read_text(path), sent)
@@ -421,16 +283,16 @@ fn read_verdicts(
   verdicts
 }
 
-spec fn is_text_of(folder: Path, slot: Slot, incoming: Incoming, text: Str) -> Bool {
-  if incoming.get(slot) is some(given) {
+spec fn is_text_of(folder: Path, slot: Slot, slots: Slots, text: Str) -> Bool {
+  if slots.given.get(slot) is some(given) {
     text == given.text.value
   } else {
     last io.read_text(file_of(folder, slot.number, slot.name)) returned text
   }
 }
 
-spec fn were_parsed(names: [Text], incoming: Incoming, sent: submission.Submission) -> Bool {
-  every slot, one in incoming {
+spec fn were_parsed(names: [Text], slots: Slots, sent: submission.Submission) -> Bool {
+  every slot, one in slots.given {
     slot.number != sent.header.number
       or not names.has(slot.name)
       or any notice.parse(text, answered) returned _ {
@@ -455,48 +317,6 @@ pub fn refuse_waiting(folder: Path, agency: Agency) {
   count = agency.waiting.count((_, waiting) => waiting.sent_in == number)
   path = file_of(folder, number, free_notice_name(notice_names(place_of(folder, number))))
   fail bad_history.waiting(Header { ..latest, number }, count, agency.record_counts[number], path)
-}
-
-// Returns where the submission that a given notice answers has it already, byte for byte. This is
-// for a run that's been refused, perhaps for a damaged folder, so it passes over what it can't
-// read.
-pub fn find_saved(folder: Path, download: Download) -> Path? {
-  claim if result is some(path) {
-    download is :given(one)
-      and any io.read(file) returned contents { file == path and contents == one.text.bytes }
-  }
-
-  :given(given) = download else return none
-  place = place_of(folder, given.header.number)
-  names = notice_names(place) catch _ { return none }
-  for name in names {
-    path = file_in(place, name)
-    stored = io.read(path) catch _ { continue }
-    if stored == given.text.bytes { return path }
-  }
-
-  none
-}
-
-// Returns where it was saved, or none if it was there already. It never replaces a file.
-pub fn save_notice(folder: Path, slot: Slot, given: Given) -> Path? {
-  claim before io.save_new(target, contents, _) {
-    target == file_of(folder, slot.number, slot.name) and contents == given.text.bytes
-  }
-
-  claim if succeeds { (result is not none) == io.save_new returned _ }
-  claim never uses files except [io.save_new, io.sync, io.sync_parent]
-
-  path = file_of(folder, slot.number, slot.name)
-  if given.is_stored {
-    // A run that was cut short may have saved it without syncing it.
-    io.sync(path)
-    io.sync_parent(path)
-    return none
-  }
-
-  io.save_new(path, given.text)
-  path
 }
 
 // Both files appear at once, in a new folder. This fails if the number is taken.

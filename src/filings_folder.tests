@@ -1,5 +1,6 @@
 import system { FakeDisk }
 import unix { FakeProcess }
+import ./bad_history { BadHistory }
 import ./client_table { ClientTable }
 import ./records { Cents, Returns }
 import ./samples { ann, figures, notice_for }
@@ -110,7 +111,7 @@ fn download(texts: [Text]) -> List<Given> {
   var given = List<Given>()
   for at, text in texts {
     io.save("./ack-{at}", text)
-    given.push(read_given("./ack-{at}"))
+    given.push(given_notices.download("./ack-{at}").to_given())
   }
 
   given
@@ -122,7 +123,7 @@ test "a given notice counts without being saved" {
   leave_waiting()
   history = load_given([acceptance()])
   expect history.agency.held == paying_ann(1) and history.agency.waiting.is_empty()
-  expect history.incoming.keys() == [Slot { number: 1, name: "notice.txt" }]
+  expect history.slots.given.keys() == [Slot { number: 1, name: "notice.txt" }]
   expect notice_names("acme/0001").is_empty()
 }
 
@@ -135,7 +136,7 @@ test "given notices take the free names, and are read in those names' turns" {
   leave_waiting()
   io.save("acme/0001/{stored}", rejection("STORED"))
   history = load_given([rejection("FIRST"), rejection("SECOND")])
-  expect history.incoming.keys().map(slot => slot.name[..]) == names
+  expect history.slots.given.keys().map(slot => slot.name[..]) == names
   expect history.agency.rejected[ann()].reason == reason
 }
 
@@ -147,11 +148,16 @@ test "a given notice isn't dropped if another is put in its slot by hand during 
   // The second appears once the first has been given its name, which takes two listings.
   io.save("acme/0001/notice-2.txt", texts[1])
   for _ in 0..2 { Fs.list.answer_next(:ok([])) }
-  incoming = find_slots("acme", given)
-  expect incoming.map((_, one) => copy one.text.value) == texts
+  slots = given_notices.find_slots("acme", given)
+  expect slots.given.map((_, one) => copy one.text.value) == texts
 
   taken = Slot { number: 1, name: "notice-2.txt" }
-  expect save_notice("acme", taken, incoming[taken]) fails io.Error { reason: :exists, .. }
+  expect given_notices.save(
+    "acme",
+    taken,
+    slots.given[taken],
+    slots.stored.has(taken),
+  ) fails io.Error { reason: :exists, .. }
   expect io.read_text("acme/0001/notice-2.txt") == texts[1]
 }
 

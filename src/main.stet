@@ -13,8 +13,9 @@ import ./client_table { BadTable, ClientTable }
 import ./dropped_payers { WrongPayers }
 import ./explanation
 import ./filing { CannotFile }
-import ./filings_folder { Download, History, Incoming }
+import ./filings_folder { History }
 import ./folder_names
+import ./given_notices { Download, Slots }
 import ./records { Tin }
 
 // Writes the correction records that bring the agency into agreement with a client's table.
@@ -49,8 +50,8 @@ Payer is FromText {
 }
 
 // The program reads, locks, syncs and makes folders. Its only ways to write a file are `add` and
-// `save_notice`, which never replace one. It never uses `io.list` or `io.walk`, which leave out a
-// name that a damaged disk can't look up.
+// `given_notices.save`, which never replace one. It never uses `io.list` or `io.walk`, which leave
+// out a name that a damaged disk can't look up.
 claim never uses files except [
   io.read,
   io.read_text,
@@ -61,11 +62,11 @@ claim never uses files except [
   io.sync,
   io.make_folders,
   filings_folder.add,
-  filings_folder.save_notice,
+  given_notices.save,
 ]
 
 claim never uses filings_folder.add except [run]
-claim never uses filings_folder.save_notice except [run]
+claim never uses given_notices.save except [run]
 
 const refused: u8 = 1
 const file_error: u8 = 2
@@ -75,7 +76,7 @@ const file_error: u8 = 2
 fn run(options: Options, edit downloads: List<Download>) {
   claim if options.dry_run {
     filings_folder.add never called
-      and filings_folder.save_notice never called
+      and given_notices.save never called
       and io.make_folders never called
   }
 
@@ -126,12 +127,13 @@ fn run(options: Options, edit downloads: List<Download>) {
   }
 
   // One is only saved with the submission that it answers, once nothing can refuse the run.
-  claim before filings_folder.save_notice(folder, slot, notice) {
+  claim before given_notices.save(folder, slot, notice, is_stored) {
     folder == options.folder.path()
       and notice.answers(folder, slot.number)
       and filing.prepare returned _
       and last filings_folder.load returned loaded
-      and identical(loaded.incoming.get(slot), some(notice))
+      and identical(loaded.slots.given.get(slot), some(notice))
+      and is_stored == loaded.slots.stored.has(slot)
   }
 
   // Each one that was counted is put away, and before any submission that relies on it.
@@ -156,11 +158,11 @@ fn run(options: Options, edit downloads: List<Download>) {
   folder = options.folder.path()
   dropped = options.dropped.map(payer => payer.tin)
   table_text = io.read_text(options.table_file.path())
-  downloads = options.notices.map(file => filings_folder.read_download(file.path()))
+  downloads = options.notices.map(file => given_notices.download(file.path()))
   client = client_table.parse(table_text)
   given = downloads.map(download => download.to_given())
   is_new = options.first and not io.exists(folder)
-  if is_new { filings_folder.refuse_strays(folder, [], given) }
+  if is_new { given_notices.refuse_strays(folder, [], given) }
   if options.dry_run {
     history = if is_new { History {} } else { filings_folder.load(folder, options.first, given) }
     if not options.file_ahead { filings_folder.refuse_waiting(folder, history.agency) }
@@ -175,12 +177,12 @@ fn run(options: Options, edit downloads: List<Download>) {
   }
 
   _lock = io.lock("{folder}/")
-  History { agency, incoming } = filings_folder.load(folder, options.first, given)
+  History { agency, slots } = filings_folder.load(folder, options.first, given)
   if not options.file_ahead { filings_folder.refuse_waiting(folder, agency) }
   prepared = filing.prepare(agency, client, dropped)
 
   // Nothing is refused from here on. The notices go first, since the submission relies on them.
-  put_away(folder, incoming)
+  put_away(folder, slots)
   next = prepared.filing else {
     // A run that was cut short may have saved a submission without syncing it. Once it's said to be
     // waiting it may be sent, so it has to outlast a power cut.
@@ -196,20 +198,20 @@ fn run(options: Options, edit downloads: List<Download>) {
   Console.print("Wrote {place}: {summary}")
 }
 
-fn put_away(folder: Path, take incoming: Incoming) {
+fn put_away(folder: Path, slots: Slots) {
   claim if succeeds {
-    every slot, _ in old incoming { filings_folder.save_notice(slot: slot) returned _ }
+    every slot, _ in slots.given { given_notices.save(slot: slot) returned _ }
   }
 
-  for slot, notice in incoming {
-    saved = filings_folder.save_notice(folder, slot, notice)
+  for slot, notice in slots.given {
+    saved = given_notices.save(folder, slot, notice, is_stored: slots.stored.has(slot))
     if saved is some(path) { Console.print("Saved {path}") }
   }
 }
 
 spec fn are_notices_put_away() -> Bool {
   last filings_folder.load returned loaded
-    and every slot, _ in loaded.incoming { filings_folder.save_notice(slot: slot) returned _ }
+    and every slot, _ in loaded.slots.given { given_notices.save(slot: slot) returned _ }
 }
 
 fn preview(agency: Agency, client: ClientTable, dropped: [Tin]) {
@@ -229,11 +231,11 @@ fn report(exit_code: u8, message: Str) -> u8 {
 }
 
 // A run that's refused saves no notice, but some may be in place already.
-fn report_notices(options: Options, downloads: [Download]) {
-  for at, file in options.notices {
-    _ = report(refused, match filings_folder.find_saved(options.folder.path(), downloads[at]) {
-      some(path) => "{file.path()} is already saved as {path}"
-      none => "{file.path()} wasn't saved"
+fn report_notices(folder: Path, downloads: [Download]) {
+  for download in downloads {
+    _ = report(refused, match download.find_saved(folder) {
+      some(path) => "{download.file} is already saved as {path}"
+      none => "{download.file} wasn't saved"
     })
   }
 }
@@ -267,7 +269,10 @@ fn main() -> u8 {
       error.Error(e) => report(file_error, "couldn't save the submission: {e.detail()}")
     }
 
-    if exit_code == refused and not options.dry_run { report_notices(options, downloads) }
+    if exit_code == refused and not options.dry_run {
+      report_notices(options.folder.path(), downloads)
+    }
+
     return exit_code
   }
 
