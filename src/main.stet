@@ -13,9 +13,10 @@ import ./client_table { BadTable, ClientTable }
 import ./dropped_payers { WrongPayers }
 import ./explanation
 import ./filing { CannotFile }
-import ./filings_folder { History }
+import ./filings_folder
 import ./folder_names
 import ./given_notices { Download, Slots }
+import ./history { History }
 import ./records { Tin }
 
 // Writes the correction records that bring the agency into agreement with a client's table.
@@ -88,8 +89,8 @@ fn run(options: Options, edit downloads: List<Download>) {
   }
 
   claim before filing.prepare(agency, _, _) {
-    if filings_folder.load called {
-      last filings_folder.load(options.folder.path(), options.first) returned loaded
+    if history.load called {
+      last history.load(options.folder.path(), options.first) returned loaded
         and identical(loaded.agency, agency)
     } else {
       options.dry_run
@@ -112,16 +113,16 @@ fn run(options: Options, edit downloads: List<Download>) {
   claim before filings_folder.add(folder, saved, sheet) {
     folder == options.folder.path()
       and filings_folder.add never called
-      and last filing.prepare(history, client, _) returned prepared
+      and last filing.prepare(known, client, _) returned prepared
       and prepared.filing is some(next)
       and identical(next, saved)
       and explanation.write(
-        history, client.wanted, saved.submission, prepared.held_back,
+        known, client.wanted, saved.submission, prepared.held_back,
       ) returned sheet
   }
 
   // The notices that are given are the files that were named, byte for byte.
-  claim before filings_folder.load(_, _, given) {
+  claim before history.load(_, _, given) {
     given.size == options.notices.size
       and every at, one in given { one.is_from(options.notices[at].path()) }
   }
@@ -131,7 +132,7 @@ fn run(options: Options, edit downloads: List<Download>) {
     folder == options.folder.path()
       and notice.answers(folder, slot.number)
       and filing.prepare returned _
-      and last filings_folder.load returned loaded
+      and last history.load returned loaded
       and identical(loaded.slots.given.get(slot), some(notice))
       and is_stored == loaded.slots.stored.has(slot)
   }
@@ -164,9 +165,9 @@ fn run(options: Options, edit downloads: List<Download>) {
   is_new = options.first and not io.exists(folder)
   if is_new { given_notices.refuse_strays(folder, [], given) }
   if options.dry_run {
-    history = if is_new { History {} } else { filings_folder.load(folder, options.first, given) }
-    if not options.file_ahead { filings_folder.refuse_waiting(folder, history.agency) }
-    preview(history.agency, client, dropped)
+    loaded = if is_new { History {} } else { history.load(folder, options.first, given) }
+    if not options.file_ahead { history.refuse_waiting(folder, loaded.agency) }
+    preview(loaded.agency, client, dropped)
     return
   }
 
@@ -177,8 +178,8 @@ fn run(options: Options, edit downloads: List<Download>) {
   }
 
   _lock = io.lock("{folder}/")
-  History { agency, slots } = filings_folder.load(folder, options.first, given)
-  if not options.file_ahead { filings_folder.refuse_waiting(folder, agency) }
+  History { agency, slots } = history.load(folder, options.first, given)
+  if not options.file_ahead { history.refuse_waiting(folder, agency) }
   prepared = filing.prepare(agency, client, dropped)
 
   // Nothing is refused from here on. The notices go first, since the submission relies on them.
@@ -210,7 +211,7 @@ fn put_away(folder: Path, slots: Slots) {
 }
 
 spec fn are_notices_put_away() -> Bool {
-  last filings_folder.load returned loaded
+  last history.load returned loaded
     and every slot, _ in loaded.slots.given { given_notices.save(slot: slot) returned _ }
 }
 
