@@ -57,14 +57,13 @@ pub fn account(cell: Str) -> Account {
   spelled
 }
 
-// Reads a name or an account as it would be filed.
-fn agency_text(cell: Str, width: Int) -> Text {
-  if is_misdecoded(cell) { fail Flaw.garbled }
-  spelled = agency_spelling(cell)
-  if spelled.size > width or not records.is_agency_text(spelled) {
-    fail Flaw.not_agency_text(width)
-  }
+type AgencyText = Text where records.is_agency_text(it)
 
+// Reads a name or an account as it would be filed.
+fn agency_text(cell: Str, width: Int) -> AgencyText {
+  if is_misdecoded(cell) { fail Flaw.garbled }
+  spelled = AgencyText.of(agency_spelling(cell)) else fail Flaw.not_agency_text(width)
+  if spelled.size > width { fail Flaw.not_agency_text(width) }
   if has_lost_letter(spelled) { fail Flaw.garbled }
   if is_spreadsheet_error(spelled) { fail Flaw.spreadsheet_error }
   spelled
