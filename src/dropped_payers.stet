@@ -5,28 +5,41 @@ import ./totals
 
 // Every payer is reported at once, so that the command only has to be mended once.
 pub data WrongPayers {
-  unnamed: Returns,      // what the agency holds for the payers that are left out but not named
-  with_rows: List<Tin>,  // the payers that are named, though the table has rows for them
+  unnamed: Returns = Map(),  // what the agency holds for the payers that are left out but not named
+  with_rows: List<Tin>,      // the payers that are named, though the table has rows for them
 }
 
 // Fails if a payer that the table leaves out isn't named, or if one that still has rows is.
 pub fn check(held: Returns, wanted: Returns, named: [Tin]) {
   claim succeeds == are_rightly_named(held, wanted, named)
 
-  var in_table = Set<Tin>()
-  for identity, _ in wanted {
-    invariant every payer in in_table { has_payer(wanted, payer) }
-    invariant every done, _ in wanted { _rest.has(done) or in_table.has(done.payer) }
-
-    in_table.add(identity.payer)
-  }
-
+  in_table = payers_in(wanted)
   dropped = Set.of(named)
   unnamed = held.filter(
     (identity, _) => not in_table.has(identity.payer) and not dropped.has(identity.payer)
   )
-  with_rows = dropped.keys().filter(payer => in_table.has(payer))
+  with_rows = dropped.intersection(in_table).keys()
   if not unnamed.is_empty() or not with_rows.is_empty() { fail WrongPayers { unnamed, with_rows } }
+}
+
+// Before anything is filed no payer can be left out, so this is all that there is to check.
+pub fn refuse_with_rows(wanted: Returns, named: [Tin]) {
+  claim succeeds == every payer in named { not has_payer(wanted, payer) }
+
+  with_rows = Set.of(named).intersection(payers_in(wanted)).keys()
+  if not with_rows.is_empty() { fail WrongPayers { with_rows } }
+}
+
+fn payers_in(wanted: Returns) -> Set<Tin> {
+  var payers = Set<Tin>()
+  for identity, _ in wanted {
+    invariant every payer in payers { has_payer(wanted, payer) }
+    invariant every done, _ in wanted { _rest.has(done) or payers.has(done.payer) }
+
+    payers.add(identity.payer)
+  }
+
+  payers
 }
 
 pub fn WrongPayers.messages(self) -> List<Text> {

@@ -64,6 +64,13 @@ pub fn refuse_strays(folder: Path, numbered: [Text], given: [Given]) {
   }
 }
 
+// A folder that doesn't exist yet has no submission for any notice to answer.
+pub fn refuse_any(folder: Path, given: [Given]) {
+  claim succeeds == given.is_empty()
+
+  if given.first() is some(one) { fail bad_history.stray_notice(one.file, one.header, folder) }
+}
+
 // Where the given notices belong.
 pub data Slots {
   given: Map<Slot, Given> = Map(),  // in the order in which they were given
@@ -183,6 +190,10 @@ pub spec fn Given.is_from(self, file: Path) -> Bool {
 
 pub spec fn Download.is_from(self, file: Path) -> Bool {
   @file == file and if @outcome is :given(given) { given.is_from(file) } else { true }
+}
+
+pub spec fn Download.gave(self, given: Given) -> Bool {
+  @outcome is :given(own) and identical(own, given)
 }
 
 // This text was read, without a mistake, as a notice for the submission in that numbered folder.

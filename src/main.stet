@@ -12,12 +12,13 @@ import ./cells
 import ./client_table { BadTable, ClientTable }
 import ./dropped_payers { WrongPayers }
 import ./explanation
-import ./filing { CannotFile }
+import ./filing { CannotFile, Prepared }
 import ./filings_folder
 import ./folder_names
-import ./given_notices { Download, Slots }
+import ./given_notices { Download, Given, Slots }
+import ./held_back { HeldBack }
 import ./history { History }
-import ./records { Tin }
+import ./records { Identity, Tin }
 
 // Writes the correction records that bring the agency into agreement with a client's table.
 data Options {
@@ -37,6 +38,8 @@ Options is cli.Cli {
   dropped as "--drop-payer TIN",
   notices as "--notice FILE"
 }
+
+fn Options.dropped_tins(self) -> List<Tin> { @dropped.map(payer => payer.tin) }
 
 // A payer on the command line, whose TIN is written as in the table.
 data Payer { tin: Tin }
@@ -72,9 +75,7 @@ claim never uses given_notices.save except [run]
 const refused: u8 = 1
 const file_error: u8 = 2
 
-// Leaves the given notices in `downloads`, for a refusal to report on. One may be a pipe, which
-// can't be read again.
-fn run(options: Options, edit downloads: List<Download>) {
+fn run(options: Options, take table_text: Text, downloads: [Download]) {
   claim if options.dry_run {
     filings_folder.add never called
       and given_notices.save never called
@@ -83,9 +84,7 @@ fn run(options: Options, edit downloads: List<Download>) {
 
   // What's prepared, in a dry run too, comes from the table and the folder that were named.
   claim before filing.prepare(_, client, _) {
-    last client_table.parse(text) returned parsed
-      and identical(parsed, client)
-      and io.read_text(options.table_file.path()) returned text
+    last client_table.parse(old table_text) returned parsed and identical(parsed, client)
   }
 
   claim before filing.prepare(agency, _, _) {
@@ -96,7 +95,7 @@ fn run(options: Options, edit downloads: List<Download>) {
       options.dry_run
         and options.first
         and io.exists(options.folder.path()) returned false
-        and options.notices.is_empty()
+        and downloads.is_empty()
         and agency.held.is_empty()
         and agency.waiting.is_empty()
     }
@@ -121,10 +120,9 @@ fn run(options: Options, edit downloads: List<Download>) {
       ) returned sheet
   }
 
-  // The notices that are given are the files that were named, byte for byte.
+  // The notices that are given are the ones that were downloaded.
   claim before history.load(_, _, given) {
-    given.size == options.notices.size
-      and every at, one in given { one.is_from(options.notices[at].path()) }
+    given.size == downloads.size and every at, one in given { downloads[at].gave(one) }
   }
 
   // One is only saved with the submission that it answers, once nothing can refuse the run.
@@ -157,46 +155,54 @@ fn run(options: Options, edit downloads: List<Download>) {
   claim before io.make_folders(_, _) { client_table.parse returned _ }
 
   folder = options.folder.path()
-  dropped = options.dropped.map(payer => payer.tin)
-  table_text = io.read_text(options.table_file.path())
-  downloads = options.notices.map(file => given_notices.download(file.path()))
   client = client_table.parse(table_text)
+  _ = take table_text  // This frees it, as it may be large.
   given = downloads.map(download => download.to_given())
-  is_new = options.first and not io.exists(folder)
-  if is_new { given_notices.refuse_strays(folder, [], given) }
-  if options.dry_run {
-    loaded = if is_new { History {} } else { history.load(folder, options.first, given) }
-    if not options.file_ahead { history.refuse_waiting(folder, loaded.agency) }
-    preview(loaded.agency, client, dropped)
-    return
-  }
-
-  if options.first {
-    // `prepare` would refuse the same payers, but by then there'd be an empty folder.
-    if is_new { dropped_payers.check(Map(), client.wanted, dropped) }
-    io.make_folders(folder)
-  }
-
-  _lock = io.lock("{folder}/")
-  History { agency, slots } = history.load(folder, options.first, given)
+  (History { agency, slots }, _lock) = open_folder(options, client, given)
   if not options.file_ahead { history.refuse_waiting(folder, agency) }
-  prepared = filing.prepare(agency, client, dropped)
+  Prepared { filing: to_file, held_back } = filing.prepare(agency, client, options.dropped_tins())
 
   // Nothing is refused from here on. The notices go first, since the submission relies on them.
-  put_away(folder, slots)
-  next = prepared.filing else {
-    // A run that was cut short may have saved a submission without syncing it. Once it's said to be
-    // waiting it may be sent, so it has to outlast a power cut.
-    if not agency.waiting.is_empty() { io.sync(folder) }
-    Console.print(explanation.nothing_to_file(agency, prepared.held_back))
+  if not options.dry_run { put_away(folder, slots) }
+  next = to_file else {
+    report_nothing_to_file(options, agency, held_back)
     return
   }
 
-  sheet = explanation.write(agency, client.wanted, next.submission, prepared.held_back)
+  sheet = explanation.write(agency, client.wanted, next.submission, held_back)
+  if options.dry_run {
+    Console.print(sheet.trim_end())
+    return
+  }
+
   filings_folder.add(folder, next, sheet)
   place = folder_names.place_of(folder, next.submission.header.number)
-  summary = explanation.summary(agency, client.wanted, next.submission.changes, prepared.held_back)
+  summary = explanation.summary(agency, client.wanted, next.submission.changes, held_back)
   Console.print("Wrote {place}: {summary}")
+}
+
+// Returns the folder's history and, for a real run, the lock that keeps other runs out.
+fn open_folder(
+  options: Options,
+  client: ClientTable,
+  take given: List<Given>,
+) -> (History, io.Lock?) {
+  folder = options.folder.path()
+  if options.first and not io.exists(folder) {
+    // There's no history to load, and a run that will be refused mustn't leave an empty folder.
+    given_notices.refuse_any(folder, given)
+    if options.dry_run { return (History {}, none) }
+    dropped_payers.refuse_with_rows(client.wanted, options.dropped_tins())
+  }
+
+  lock = if options.dry_run {
+    none
+  } else {
+    if options.first { io.make_folders(folder) }
+    some(io.lock("{folder}/"))
+  }
+
+  (history.load(folder, options.first, given), lock)
 }
 
 fn put_away(folder: Path, slots: Slots) {
@@ -215,15 +221,17 @@ spec fn are_notices_put_away() -> Bool {
     and every slot, _ in loaded.slots.given { given_notices.save(slot: slot) returned _ }
 }
 
-fn preview(agency: Agency, client: ClientTable, dropped: [Tin]) {
-  prepared = filing.prepare(agency, client, dropped)
-  held_back = prepared.held_back
-  text = match prepared.filing {
-    some(next) => explanation.write(agency, client.wanted, next.submission, held_back)
-    none => "{explanation.nothing_to_file(agency, held_back)}\n{explanation.outstanding(agency, held_back)}"
+fn report_nothing_to_file(options: Options, agency: Agency, held_back: Map<Identity, HeldBack>) {
+  message = explanation.nothing_to_file(agency, held_back)
+  if options.dry_run {
+    Console.print("{message}\n{explanation.outstanding(agency, held_back)}".trim_end())
+    return
   }
 
-  Console.print(text.trim_end())
+  // A run that was cut short may have saved a submission without syncing it. Once it's said to be
+  // waiting it may be sent, so it has to outlast a power cut.
+  if not agency.waiting.is_empty() { io.sync(options.folder.path()) }
+  Console.print(message)
 }
 
 // Prints the message on standard error, with any control characters escaped, and returns the code.
@@ -242,16 +250,28 @@ fn report_notices(folder: Path, downloads: [Download]) {
 }
 
 fn main() -> u8 {
-  claim before run(options, _) {
+  claim before run(options, _, _) {
     run never called and last cli.read<Options> returned given and identical(given, options)
   }
 
-  claim run called or cli.read<Options> failed _
-  claim if run called { (result == 0) == (run returned _) }
+  // The table and the notices are the files that were named, byte for byte.
+  claim before run(options, table_text, downloads) {
+    io.read_text(options.table_file.path()) returned table_text
+      and downloads.size == options.notices.size
+      and every at, download in downloads { download.is_from(options.notices[at].path()) }
+  }
+
+  claim run called or cli.read<Options> failed _ or io.read_text failed _
+  claim cli.read<Options> failed _ or (result == 0) == (run returned _)
 
   options = cli.read<Options>("refile") catch e { return cli.report(e) }
-  var downloads = List<Download>()
-  run(options, edit downloads) catch failure {
+  table_text = io.read_text(options.table_file.path()) catch e {
+    return report(file_error, e.unquoted())
+  }
+
+  // A refusal needs these too, and one may be a pipe, which can't be read again.
+  downloads = options.notices.map(file => given_notices.download(file.path()))
+  run(options, table_text, downloads) catch failure {
     exit_code = match failure {
       BadTable(bad) => {
         for mistake in bad.mistakes {
