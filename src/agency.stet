@@ -1,7 +1,7 @@
 // What the agency holds, worked out from the submissions and its notices.
 import ./corrections { Conflict }
 import ./notice { Verdicts }
-import ./records { Change, Changes, Figures, Identity, Returns }
+import ./records { Change, Figures, Identity, Returns }
 import ./submission { Header, Number, Submission }
 
 pub data Rejected { change: Change, reason: Text, sent_in: Number }

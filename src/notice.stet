@@ -1,7 +1,7 @@
 // The agency's answer to a submission. FORMAT.md gives its columns.
 import ./fixed_width
 import ./layout
-import ./records { Change, Identity, Mistake }
+import ./records { Change, Identity }
 import ./submission { Header, Submission }
 
 pub type Verdict = accepted | rejected(reason: Text)

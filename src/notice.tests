@@ -1,4 +1,4 @@
-import ./records { Change, Changes }
+import ./records { Change, Changes, Mistake }
 import ./samples { ann, bob, figures, notice_for }
 
 fn sent() -> Submission {
