@@ -57,6 +57,7 @@ pub fn account(cell: Str) -> Account {
   spelled
 }
 
+// A name or an account, of any width.
 type AgencyText = Text where records.is_agency_text(it)
 
 // Reads a name or an account as it would be filed.
