@@ -50,8 +50,6 @@ None.
 ### Corrections
 - A rejected amendment or cancellation goes again as what it was, with the table's latest figures.
   The agency still holds the record that it corrects, so an original would report that payee twice.
-- A cancellation and its refiling go together. If only the cancellation is rejected, the agency
-  holds that payment under both identities until the next submission.
 
 ### Payers that are left out
 - Standard error has a line for each that isn't named, in TIN order, with how many returns would be
@@ -71,9 +69,6 @@ None.
   the run.
 - A history that contradicts itself is refused, such as one with a second accepted original for an
   identity, or with a waiting record that the agency couldn't accept.
-- If the latest submission's folder is deleted after it was sent, its records are filed again under
-  the same number.
-- A second run on the same folder waits for the first.
 
 ### Notices
 - A submission's notices are notice.txt and every notice-N.txt beside it, where N is any digits.
